@@ -1,0 +1,27 @@
+// Money and percentages, both exact to two decimal places.
+
+pub type Amount = Decimal(2)
+pub type Money = Amount where it >= 0, "can't be negative"
+
+pub type Percentage = Decimal(2)
+pub type Percent = Percentage where 0 <= it <= 100, "must be from 0 to 100"
+
+// Returns `part / whole` of an amount, to the nearest cent. Half a cent rounds up.
+pub fn share_of(amount: Money, part: Int, whole: Int) -> Money {
+  require 0 <= part <= whole, whole > 0
+
+  claim result.units == (2 * amount.units * part + whole) / (2 * whole)
+  claim result <= amount
+  claim if part == 0 { result == 0 }
+
+  amount.mul_div(part, whole, :half_up) else panic("a share is no larger than the amount")
+}
+
+pub fn percent_of(amount: Money, percent: Percent) -> Money {
+  share_of(amount, percent.units, 10_000)
+}
+
+expect share_of(100, 1, 3) == 33.33
+expect share_of(0.01, 1, 2) == 0.01
+expect percent_of(200, 2.5) == 5
+expect percent_of(90_000_000_000_000_000, 100) == 90_000_000_000_000_000
