@@ -1,8 +1,8 @@
+import ./samples { clock }
+
 fn saturdays(from: Str, until: Str) -> Slot {
   Slot { name: "prime", days: [:sat], from: clock(from), until: clock(until), percent: 100 }
 }
-
-fn clock(text: Str) -> time.TimeOfDay { time.TimeOfDay.read(text) else panic("not a time") }
 
 // 1 May 2027 is a Saturday.
 fn may(day: Int, at: Str) -> zone.LocalTime {

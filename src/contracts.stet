@@ -1,0 +1,63 @@
+// The terms of a contract, and what they make a match worth.
+import tzdata
+import zone
+import ./amounts { Money, Percent }
+import ./problems { Problem, check_distinct, check_known }
+import ./slots { Slot }
+
+// Only the ratios between weights matter. The upper limit keeps a match's Points inside an Int.
+pub type Number = Decimal(2)
+pub type Weight = Number where 0 <= it <= 100_000_000, "must be from 0 to 100,000,000"
+
+// A weight times two percentages, each counted in hundredths, so that a value is never rounded.
+pub type Points = Int where it >= 0
+
+// A kind of match, such as a derby.
+pub data Category {
+  weight: Weight,
+  is_final: Bool,           // This has no default, or an omission would leave a final unprotected.
+  equals: List<Text> = [],  // the other categories that the contract accepts as equal to this one
+}
+
+pub data Contract {
+  fee: Money,
+  categories: Map<Text, Category>,
+  time_zone: Text,                 // the IANA name of the zone that the slots are in
+  slots: List<Slot>,               // The first one that covers a kickoff applies.
+  other_hours_percent: Percent,    // how much of its weight a match is worth outside every slot
+  non_exclusive_percent: Percent,  // how much of its value a match keeps if others may show it
+}
+
+// A match as the contract sees it, whether promised or delivered.
+pub data Airing { category: Text, slot: Text?, is_exclusive: Bool, points: Points }
+
+pub fn Contract.validate(self) {
+  check_distinct(:slot, @slots.map(slot => slot.name))
+  for _, category in @categories {
+    check_known(:category, category.equals, name => @categories.has(name))
+  }
+}
+
+pub fn Contract.load_zone(self) -> zone.Zone {
+  tzdata.load(@time_zone) else fail Problem.unknown_time_zone(@time_zone)
+}
+
+pub fn Contract.value(self, category: Str, kickoff: zone.LocalTime, is_exclusive: Bool) -> Airing {
+  terms = @categories.get(category) else fail Problem.unknown(:category, category)
+  slot = @slots.first_where(band => band.covers(kickoff))
+  for_hour: Percent = slot?.percent else @other_hours_percent
+  for_rights: Percent = if is_exclusive { 100 } else { @non_exclusive_percent }
+  points = terms.weight.units * for_hour.units * for_rights.units
+  Airing { category, slot: slot?.name, is_exclusive, points }
+}
+
+// This only runs one way: a super cup may equal a final without a final equaling a super cup.
+pub fn Contract.accepts_as_equal(self, promised: Str, delivered: Str) -> Bool {
+  promised == delivered
+    or (@categories.get(promised) is some(terms) and terms.equals.has(delivered))
+}
+
+pub fn Contract.allows_replacement(self, promised: Str, delivered: Str) -> Bool {
+  is_final = @categories.get(promised) is some(terms) and terms.is_final
+  not is_final or @accepts_as_equal(promised, delivered)
+}

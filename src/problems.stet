@@ -1,0 +1,33 @@
+// The reasons that a season can't be valued. Each is a mistake or a gap in the input, where a guess
+// would move money.
+
+pub type Kind = category | slot
+
+pub type Problem =
+  | repeated(Kind, name: Text)
+  | unknown(Kind, name: Text)
+  | unknown_time_zone(name: Text)
+
+pub Problem is Shown {
+  fn text(self) -> Text {
+    match self {
+      :repeated(kind, name) => "the {kind.name} \"{name}\" is listed twice"
+      :unknown(kind, name) => "there's no {kind.name} called \"{name}\""
+      :unknown_time_zone(name) => "there's no time zone called \"{name}\""
+    }
+  }
+}
+
+pub fn check_distinct(kind: Kind, names: [Text]) {
+  var seen = Set<Text>()
+  for name in names {
+    if seen.has(name) { fail Problem.repeated(kind, name) }
+    seen.add(name)
+  }
+}
+
+pub fn check_known(kind: Kind, names: [Text], is_known: fn(Str) -> Bool) {
+  for name in names {
+    if not is_known(name) { fail Problem.unknown(kind, name) }
+  }
+}
