@@ -1,4 +1,5 @@
 // The terms of a contract, and what they make a match worth.
+import time
 import tzdata
 import zone
 import ./amounts { Money, Percent }
@@ -22,7 +23,8 @@ pub data Category {
 pub data Contract {
   fee: Money,
   categories: Map<Text, Category>,
-  time_zone: Text,                 // the IANA name of the zone that the slots are in
+  last_day: time.Date,             // A match that is put off beyond this day is lost.
+  time_zone: Text,                 // the IANA name of the zone that dates and slots are in
   slots: List<Slot>,               // The first one that covers a kickoff applies.
   other_hours_percent: Percent,    // how much of its weight a match is worth outside every slot
   non_exclusive_percent: Percent,  // how much of its value a match keeps if others may show it

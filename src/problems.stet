@@ -1,12 +1,16 @@
 // The reasons that a season can't be valued. Each is a mistake or a gap in the input, where a guess
 // would move money.
 
-pub type Kind = category | slot
+pub type Kind = category | slot | event | series
 
 pub type Problem =
   | repeated(Kind, name: Text)
   | unknown(Kind, name: Text)
   | unknown_time_zone(name: Text)
+  | promised_after_last_day(id: Text)
+  | played_and_canceled(id: Text)
+  | played_after_series_ended(id: Text)
+  | series_result_missing(id: Text)
 
 pub Problem is Shown {
   fn text(self) -> Text {
@@ -14,6 +18,12 @@ pub Problem is Shown {
       :repeated(kind, name) => "the {kind.name} \"{name}\" is listed twice"
       :unknown(kind, name) => "there's no {kind.name} called \"{name}\""
       :unknown_time_zone(name) => "there's no time zone called \"{name}\""
+      :promised_after_last_day(id) => "\"{id}\" is promised for after the contract's last day"
+      :played_and_canceled(id) => "\"{id}\" is listed as both played and canceled"
+      :played_after_series_ended(id) =>
+        "\"{id}\" is listed as played, but its series ended before it"
+      :series_result_missing(id) =>
+        "\"{id}\" wasn't played: say when its series ended, or list it as canceled"
     }
   }
 }

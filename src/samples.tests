@@ -1,9 +1,13 @@
 // Inputs that the tests share.
 import time
 import ./contracts { Category, Contract }
+import ./seasons { Delivery, Played, Promise, SeriesGame }
 import ./slots { Slot }
 
 pub fn clock(text: Str) -> time.TimeOfDay { time.TimeOfDay.read(text) else panic("not a time") }
+pub fn date(text: Str) -> time.Date { time.Date.read(text) else panic("not a date") }
+pub fn moment(text: Str) -> Moment { time.parse(text) else panic("not a timestamp") }
+pub fn may_day(at: Str) -> Moment { date("2027-05-01").at(clock(at)) }
 
 // A gala weighs more than a final, but only a super cup is a final's equal.
 pub fn contract() -> Contract {
@@ -16,6 +20,7 @@ pub fn contract() -> Contract {
       ("super_cup", Category { weight: 4, is_final: true, equals: ["gala"] }),
       ("gala", Category { weight: 9, is_final: false }),
     ]),
+    last_day: date("2027-06-30"),
     time_zone: "UTC",
     slots: [
       Slot { name: "prime", from: clock("19:00"), until: clock("22:00"), percent: 100 },
@@ -24,4 +29,21 @@ pub fn contract() -> Contract {
     other_hours_percent: 25,
     non_exclusive_percent: 50,
   }
+}
+
+// An exclusive match in prime time.
+pub fn promise(id: Str, category: Str) -> Promise {
+  Promise { id, category, kickoff: may_day("20:00") }
+}
+
+pub fn playoff_game(game: Int) -> Promise {
+  Promise {
+    ..promise("game{game}", "final"),
+    if_series_reaches: SeriesGame { series: "playoff", game },
+  }
+}
+
+// A season that's over, in which these matches were played as promised.
+pub fn played(ids: [Str]) -> Delivery {
+  Delivery { as_of: moment("2027-06-01T00:00:00Z"), played: ids.map(id => Played { id }) }
 }

@@ -1,0 +1,116 @@
+// What was promised, what was delivered, and what became of each promise.
+import zone
+import ./contracts { Airing, Contract, Points }
+import ./problems { Problem, check_distinct, check_known }
+
+pub type GameNumber = Int where it >= 1, "must be at least 1"
+pub data SeriesGame { series: Text, game: GameNumber }
+
+// One match of the promised schedule.
+pub data Promise {
+  id: Text,
+  category: Text,
+  kickoff: Moment,
+  is_exclusive: Bool = true,
+  if_series_reaches: SeriesGame? = none,
+}
+
+// A promised match that was delivered, or has a new date. What's left out is as promised.
+pub data Played { id: Text, kickoff: Moment? = none, is_exclusive: Bool? = none }
+
+pub data Delivery {
+  as_of: Moment,
+  played: List<Played>,
+  canceled: List<Text> = [],
+  series_ended_after: Map<Text, GameNumber> = Map(),
+}
+
+pub type Fate =
+  | delivered(Airing)
+  | to_come
+  | not_needed  // Its series ended before it.
+  | lost
+
+// A promised place in the schedule, and what became of it.
+pub data Place { id: Text, promised: Airing, fate: Fate }
+
+pub fn Place.lost_points(self) -> Points {
+  claim result <= @promised.points
+
+  match @fate {
+    // A match that's worth more than was promised doesn't make up for another.
+    :delivered(airing) => max(@promised.points - airing.points, 0)
+    :to_come | :not_needed => 0
+    :lost => @promised.points
+  }
+}
+
+// Returns a place for each promise, in order.
+pub fn find_places(
+  contract: Contract,
+  local: zone.Zone,
+  schedule: [Promise],
+  delivery: Delivery,
+) -> List<Place> {
+  check_names(schedule, delivery)
+
+  var places = List<Place>()
+  for promise in schedule {
+    kickoff = local.to_local(promise.kickoff)
+    if kickoff.date > contract.last_day { fail Problem.promised_after_last_day(promise.id) }
+
+    promised = contract.value(promise.category, kickoff, promise.is_exclusive)
+    places.push(Place {
+      id: promise.id,
+      promised,
+      fate: fate_of(contract, local, promise, delivery),
+    })
+  }
+
+  places
+}
+
+fn check_names(schedule: [Promise], delivery: Delivery) {
+  promised_ids = schedule.map(promise => promise.id)
+  played_ids = delivery.played.map(played => played.id)
+  check_distinct(:event, promised_ids)
+  check_distinct(:event, played_ids)
+
+  promised = Set.of(promised_ids)
+  check_known(:event, played_ids + delivery.canceled, id => promised.has(id))
+
+  series = Set.of(schedule.filter_map(promise => promise.if_series_reaches?.series))
+  check_known(:series, delivery.series_ended_after.keys(), name => series.has(name))
+}
+
+fn fate_of(contract: Contract, local: zone.Zone, promise: Promise, delivery: Delivery) -> Fate {
+  played = delivery.played.first_where(entry => entry.id == promise.id)
+    else return fate_if_unplayed(promise, delivery)
+  if delivery.canceled.has(promise.id) { fail Problem.played_and_canceled(promise.id) }
+  if obligation(promise, delivery) is :lapsed { fail Problem.played_after_series_ended(promise.id) }
+
+  kickoff = local.to_local(played.kickoff else promise.kickoff)
+  if kickoff.date > contract.last_day { return :lost }
+
+  :delivered(
+    contract.value(promise.category, kickoff, played.is_exclusive else promise.is_exclusive)
+  )
+}
+
+fn fate_if_unplayed(promise: Promise, delivery: Delivery) -> Fate {
+  owing = obligation(promise, delivery)
+  if owing is :lapsed { return :not_needed }
+  if delivery.canceled.has(promise.id) { return :lost }
+  if promise.kickoff > delivery.as_of { return :to_come }
+  if owing is :undecided { fail Problem.series_result_missing(promise.id) }
+
+  :lost
+}
+
+type Obligation = owed | lapsed | undecided
+
+fn obligation(promise: Promise, delivery: Delivery) -> Obligation {
+  condition = promise.if_series_reaches else return :owed
+  last_game = delivery.series_ended_after.get(condition.series) else return :undecided
+  if condition.game <= last_game { :owed } else { :lapsed }
+}
