@@ -21,6 +21,16 @@ pub fn percent_of(amount: Money, percent: Percent) -> Money {
   share_of(amount, percent.units, 10_000)
 }
 
+// Splits an amount in proportion to the weights, to the cent. Zero can be split even if there's no
+// weight to split it by.
+pub fn split(amount: Money, weights: [Int]) -> List<Amount> {
+  if amount == 0 { return List<Amount>.filled(weights.size, 0) }
+
+  amount.split_by_weights(weights) else panic("there's no weight to split an amount by")
+}
+
+expect split(1, [1, 0, 1, 1]) == [0.34, 0, 0.33, 0.33]
+expect split(0, [0, 0]) == [0, 0]
 expect share_of(100, 1, 3) == 33.33
 expect share_of(0.01, 1, 2) == 0.01
 expect percent_of(200, 2.5) == 5

@@ -20,6 +20,17 @@ pub data Category {
   equals: List<Text> = [],  // the other categories that the contract accepts as equal to this one
 }
 
+// How much loss the service bears, as a percentage of the fee.
+pub type Tolerance =
+  | deductible(Percent)  // Only the loss beyond it is rebated.
+  | threshold(Percent)   // A loss that passes it is rebated in full.
+
+pub fn Tolerance.percent(self) -> Percent {
+  match self {
+    :deductible(percent) | :threshold(percent) => percent
+  }
+}
+
 pub data Contract {
   fee: Money,
   categories: Map<Text, Category>,
@@ -28,6 +39,7 @@ pub data Contract {
   slots: List<Slot>,               // The first one that covers a kickoff applies.
   other_hours_percent: Percent,    // how much of its weight a match is worth outside every slot
   non_exclusive_percent: Percent,  // how much of its value a match keeps if others may show it
+  tolerance: Tolerance,
 }
 
 // A match as the contract sees it, whether promised or delivered.

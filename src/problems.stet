@@ -11,6 +11,8 @@ pub type Problem =
   | played_and_canceled(id: Text)
   | played_after_series_ended(id: Text)
   | series_result_missing(id: Text)
+  | worthless_schedule
+  | weights_too_large
 
 pub Problem is Shown {
   fn text(self) -> Text {
@@ -24,6 +26,8 @@ pub Problem is Shown {
         "\"{id}\" is listed as played, but its series ended before it"
       :series_result_missing(id) =>
         "\"{id}\" wasn't played: say when its series ended, or list it as canceled"
+      :worthless_schedule => "the schedule has no match of any value to spread the fee over"
+      :weights_too_large => "the schedule's weights are too large to add up: scale them all down"
     }
   }
 }

@@ -28,6 +28,7 @@ pub fn contract() -> Contract {
     ],
     other_hours_percent: 25,
     non_exclusive_percent: 50,
+    tolerance: :deductible(5),
   }
 }
 
@@ -46,4 +47,9 @@ pub fn playoff_game(game: Int) -> Promise {
 // A season that's over, in which these matches were played as promised.
 pub fn played(ids: [Str]) -> Delivery {
   Delivery { as_of: moment("2027-06-01T00:00:00Z"), played: ids.map(id => Played { id }) }
+}
+
+// Under `contract`, these are worth 100, 100, 300 and 500.
+pub fn schedule() -> List<Promise> {
+  [promise("r1", "regular"), promise("r2", "regular"), promise("d", "derby"), promise("f", "final")]
 }

@@ -1,0 +1,58 @@
+// The library's entry point: `revalue` turns a contract, a schedule and a delivery into a
+// statement.
+import ./amounts { Amount, Money, percent_of, share_of }
+import ./contracts { Contract, Tolerance }
+import ./problems { Problem }
+import ./seasons { Delivery, Place, Promise }
+
+pub data Statement {
+  places: List<Place>,   // one for each promise, in the schedule's order
+  losses: List<Amount>,  // each place's part of `loss`
+  fee: Money,
+  loss: Money,
+  tolerance: Money,
+  rebate: Money,
+}
+
+pub fn revalue(contract: Contract, schedule: [Promise], delivery: Delivery) -> Statement
+    fails Problem {
+  contract.validate()
+  local = contract.load_zone()
+  places = seasons.find_places(contract, local, schedule, delivery)
+
+  whole = promised_points(places)
+  lost_points: List<Int> = places.map(place => Int(place.lost_points()))
+
+  // The total is rounded once and then shared out, so that roundings can't pile up.
+  loss = share_of(contract.fee, lost_points.sum(), whole)
+  Statement {
+    places,
+    losses: amounts.split(loss, lost_points),
+    fee: contract.fee,
+    loss,
+    tolerance: percent_of(contract.fee, contract.tolerance.percent()),
+    rebate: after_tolerance(loss, contract.fee, contract.tolerance),
+  }
+}
+
+// Games that weren't needed stay in this total. Leaving them out would raise the price of every
+// other loss, and so earn a rebate by another route.
+fn promised_points(places: [Place]) -> Int {
+  var total = 0
+  for place in places {
+    total = total.checked_add(place.promised.points) else fail Problem.weights_too_large
+  }
+
+  if total == 0 { fail Problem.worthless_schedule }
+  total
+}
+
+fn after_tolerance(loss: Money, fee: Money, tolerance: Tolerance) -> Money {
+  tolerated = percent_of(fee, tolerance.percent())
+  if loss <= tolerated { return 0 }
+
+  match tolerance {
+    :deductible(_) => loss - tolerated
+    :threshold(_) => loss
+  }
+}

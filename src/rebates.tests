@@ -1,0 +1,43 @@
+import ./samples { may_day, played, playoff_game, promise, schedule }
+import ./seasons { Played }
+
+test "a full season earns nothing" {
+  statement = revalue(samples.contract(), schedule(), played(["r1", "r2", "d", "f"]))
+  expect statement.loss == 0 and statement.rebate == 0
+}
+
+test "cancellations and downgrades add up, and the deductible comes off once" {
+  var delivery = played(["r1", "f"])
+  delivery.played.push(Played { id: "d", kickoff: may_day("15:00") })
+  statement = revalue(samples.contract(), schedule(), delivery)
+  expect statement.losses == [0, 100, 60, 0]
+  expect statement.loss == 160 and statement.tolerance == 50 and statement.rebate == 110
+}
+
+test "a loss has to pass the tolerance, and not just reach it" {
+  expect after_tolerance(50, 1000, each(:deductible(5), :threshold(5))) == 0
+  expect after_tolerance(50.01, 1000, :deductible(5)) == 0.01
+  expect after_tolerance(50.01, 1000, :threshold(5)) == 50.01
+}
+
+test "a series that ends early doesn't raise the price of another loss" {
+  games = [promise("d", "derby"), playoff_game(5)]
+  swept = Delivery { ..played([]), series_ended_after: Map.of_pairs([("playoff", 4)]) }
+  expect revalue(samples.contract(), games, swept).loss == 375
+  expect revalue(samples.contract(), games, played(["game5"])).loss == 375
+}
+
+test "losing every match loses exactly the fee" {
+  thirds = ["a", "b", "c"].map(id => promise(id, "regular"))
+  expect revalue(samples.contract(), thirds, played([])).losses == [333.34, 333.33, 333.33]
+}
+
+test "a schedule that the fee can't be spread over is refused" {
+  var contract = samples.contract()
+  expect revalue(contract, [], played([])) fails :worthless_schedule
+
+  contract.categories["huge"] = contracts.Category { weight: 100_000_000, is_final: false }
+  huge = List.filled_by(10, n => promise("m{n}", "huge"))
+  expect revalue(contract, huge[..9], played([])).loss == 1000
+  expect revalue(contract, huge, played([])) fails :weights_too_large
+}
