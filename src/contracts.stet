@@ -3,6 +3,7 @@ import time
 import tzdata
 import zone
 import ./amounts { Money, Percent }
+import ./payments { Installment }
 import ./problems { Problem, check_distinct, check_known }
 import ./slots { Slot }
 
@@ -33,6 +34,7 @@ pub fn Tolerance.percent(self) -> Percent {
 
 pub data Contract {
   fee: Money,
+  installments: List<Installment>,  // all of them, including those that have been paid
   categories: Map<Text, Category>,
   last_day: time.Date,             // A match that is put off beyond this day is lost.
   time_zone: Text,                 // the IANA name of the zone that dates and slots are in
@@ -46,6 +48,9 @@ pub data Contract {
 pub data Airing { category: Text, slot: Text?, is_exclusive: Bool, points: Points }
 
 pub fn Contract.validate(self) {
+  billed = @installments.sum(installment => i128(installment.amount.units))
+  if billed != @fee.units { fail Problem.installments_differ_from_fee }
+
   check_distinct(:slot, @slots.map(slot => slot.name))
   for _, category in @categories {
     check_known(:category, category.equals, name => @categories.has(name))

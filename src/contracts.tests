@@ -39,3 +39,9 @@ test "a name that's misspelled or repeated is refused" {
   contract.slots[1].name = "prime"
   expect contract.validate() fails :repeated(:slot, "prime")
 }
+
+test "the installments have to add up to the fee" {
+  var contract = samples.contract()
+  contract.installments[0].amount = each(599.99, 600.01, 92_233_720_368_547_758.07)
+  expect contract.validate() fails :installments_differ_from_fee
+}

@@ -7,6 +7,7 @@ pub type Problem =
   | repeated(Kind, name: Text)
   | unknown(Kind, name: Text)
   | unknown_time_zone(name: Text)
+  | installments_differ_from_fee
   | promised_after_last_day(id: Text)
   | played_and_canceled(id: Text)
   | played_after_series_ended(id: Text)
@@ -20,6 +21,7 @@ pub Problem is Shown {
       :repeated(kind, name) => "the {kind.name} \"{name}\" is listed twice"
       :unknown(kind, name) => "there's no {kind.name} called \"{name}\""
       :unknown_time_zone(name) => "there's no time zone called \"{name}\""
+      :installments_differ_from_fee => "the installments don't add up to the fee"
       :promised_after_last_day(id) => "\"{id}\" is promised for after the contract's last day"
       :played_and_canceled(id) => "\"{id}\" is listed as both played and canceled"
       :played_after_series_ended(id) =>

@@ -2,6 +2,7 @@
 // statement.
 import ./amounts { Amount, Money, percent_of, share_of }
 import ./contracts { Contract, Tolerance }
+import ./payments { Settlement }
 import ./problems { Problem }
 import ./seasons { Delivery, Place, Promise }
 
@@ -11,7 +12,8 @@ pub data Statement {
   fee: Money,
   loss: Money,
   tolerance: Money,
-  rebate: Money,
+  rebate: Money,  // for the whole season so far
+  settlement: Settlement,
 }
 
 pub fn revalue(contract: Contract, schedule: [Promise], delivery: Delivery) -> Statement
@@ -25,13 +27,16 @@ pub fn revalue(contract: Contract, schedule: [Promise], delivery: Delivery) -> S
 
   // The total is rounded once and then shared out, so that roundings can't pile up.
   loss = share_of(contract.fee, lost_points.sum(), whole)
+  rebate = after_tolerance(loss, contract.fee, contract.tolerance)
+  today = local.to_local(delivery.as_of).date
   Statement {
     places,
     losses: amounts.split(loss, lost_points),
     fee: contract.fee,
     loss,
     tolerance: percent_of(contract.fee, contract.tolerance.percent()),
-    rebate: after_tolerance(loss, contract.fee, contract.tolerance),
+    rebate,
+    settlement: payments.settle(rebate, delivery.rebate_received, contract.installments, today),
   }
 }
 

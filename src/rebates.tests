@@ -41,3 +41,10 @@ test "a schedule that the fee can't be spread over is refused" {
   expect revalue(contract, huge[..9], played([])).loss == 1000
   expect revalue(contract, huge, played([])) fails :weights_too_large
 }
+
+test "the contract's zone says which installments remain" {
+  delivery = Delivery { ..played([]), as_of: samples.moment("2027-06-30T23:30:00Z") }
+  london = Contract { ..samples.contract(), time_zone: "Europe/London" }
+  expect revalue(samples.contract(), schedule(), delivery).settlement.refund == 550
+  expect revalue(london, schedule(), delivery).settlement.refund == 850
+}

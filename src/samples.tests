@@ -1,6 +1,7 @@
 // Inputs that the tests share.
 import time
 import ./contracts { Category, Contract }
+import ./payments { Installment }
 import ./seasons { Delivery, Played, Promise, SeriesGame }
 import ./slots { Slot }
 
@@ -13,6 +14,11 @@ pub fn may_day(at: Str) -> Moment { date("2027-05-01").at(clock(at)) }
 pub fn contract() -> Contract {
   Contract {
     fee: 1000,
+    installments: [
+      Installment { due: date("2027-01-01"), amount: 600 },
+      Installment { due: date("2027-07-01"), amount: 300 },
+      Installment { due: date("2027-08-01"), amount: 100 },
+    ],
     categories: Map.of_pairs([
       ("regular", Category { weight: 1, is_final: false }),
       ("derby", Category { weight: 3, is_final: false }),

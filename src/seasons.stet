@@ -1,5 +1,6 @@
 // What was promised, what was delivered, and what became of each promise.
 import zone
+import ./amounts { Money }
 import ./contracts { Airing, Contract, Points }
 import ./problems { Problem, check_distinct, check_known }
 
@@ -23,6 +24,7 @@ pub data Delivery {
   played: List<Played>,
   canceled: List<Text> = [],
   series_ended_after: Map<Text, GameNumber> = Map(),
+  rebate_received: Money = 0,  // already refunded, or taken off installments that are now past
 }
 
 pub type Fate =

@@ -1,0 +1,44 @@
+// How a rebate reaches the service.
+import time
+import ./amounts { Amount, Money }
+
+pub data Installment { due: time.Date, amount: Money }
+
+// A remaining installment, with its part of the rebate taken off.
+pub data Reduced { due: time.Date, amount: Money, credit: Amount, payable: Amount }
+
+pub data Settlement {
+  received: Money,  // what the service already had
+  installments: List<Reduced>,
+  refund: Money,    // what the installments are too small to absorb, which the service gets in cash
+  clawback: Money,  // what the service pays back, if it had received more than the rebate now is
+}
+
+// Spreads what's still owed of a rebate over the installments that are due after today, in
+// proportion to their amounts.
+pub fn settle(
+  rebate: Money,
+  received: Money,
+  installments: [Installment],
+  today: time.Date,
+) -> Settlement {
+  remaining = installments.filter(installment => installment.due > today)
+  cents: List<Int> = remaining.map(installment => installment.amount.units)
+
+  owed = max(rebate - received, 0)
+  credited = min(owed, Amount.units(cents.sum()))
+  credits = amounts.split(credited, cents)
+
+  var reduced = List<Reduced>()
+  for at, installment in remaining {
+    Installment { due, amount } = installment
+    reduced.push(Reduced { due, amount, credit: credits[at], payable: amount - credits[at] })
+  }
+
+  Settlement {
+    received,
+    installments: reduced,
+    refund: owed - credited,
+    clawback: max(received - rebate, 0),
+  }
+}
