@@ -32,6 +32,17 @@ pub fn Tolerance.percent(self) -> Percent {
   }
 }
 
+pub type Count = Int where it >= 0, "can't be negative"
+
+// A guarantee, such as "four derbies in prime time". Missing one gives the right to terminate.
+pub data Minimum {
+  name: Text,
+  count: Count,
+  categories: List<Text> = [],  // If this is empty, any category counts.
+  slots: List<Text> = [],       // If this is empty, any hour counts.
+  exclusive_only: Bool = false,
+}
+
 pub data Contract {
   fee: Money,
   installments: List<Installment>,  // all of them, including those that have been paid
@@ -42,6 +53,8 @@ pub data Contract {
   other_hours_percent: Percent,    // how much of its weight a match is worth outside every slot
   non_exclusive_percent: Percent,  // how much of its value a match keeps if others may show it
   tolerance: Tolerance,
+  minimums: List<Minimum> = [],
+  terminate_above_percent: Percent? = none,  // the largest loss that gives no right to terminate
 }
 
 // A match as the contract sees it, whether promised or delivered.
@@ -54,6 +67,12 @@ pub fn Contract.validate(self) {
   check_distinct(:slot, @slots.map(slot => slot.name))
   for _, category in @categories {
     check_known(:category, category.equals, name => @categories.has(name))
+  }
+
+  check_distinct(:minimum, @minimums.map(minimum => minimum.name))
+  for minimum in @minimums {
+    check_known(:category, minimum.categories, name => @categories.has(name))
+    check_known(:slot, minimum.slots, name => @slots.any(slot => slot.name == name))
   }
 }
 

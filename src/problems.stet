@@ -1,13 +1,14 @@
 // The reasons that a season can't be valued. Each is a mistake or a gap in the input, where a guess
 // would move money.
 
-pub type Kind = category | slot | event | series
+pub type Kind = category | slot | minimum | event | series
 
 pub type Problem =
   | repeated(Kind, name: Text)
   | unknown(Kind, name: Text)
   | unknown_time_zone(name: Text)
   | installments_differ_from_fee
+  | minimum_not_scheduled(name: Text)
   | promised_after_last_day(id: Text)
   | played_and_canceled(id: Text)
   | played_after_series_ended(id: Text)
@@ -22,6 +23,8 @@ pub Problem is Shown {
       :unknown(kind, name) => "there's no {kind.name} called \"{name}\""
       :unknown_time_zone(name) => "there's no time zone called \"{name}\""
       :installments_differ_from_fee => "the installments don't add up to the fee"
+      :minimum_not_scheduled(name) =>
+        "the schedule promises too few matches to meet the minimum \"{name}\""
       :promised_after_last_day(id) => "\"{id}\" is promised for after the contract's last day"
       :played_and_canceled(id) => "\"{id}\" is listed as both played and canceled"
       :played_after_series_ended(id) =>

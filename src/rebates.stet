@@ -5,6 +5,7 @@ import ./contracts { Contract, Tolerance }
 import ./payments { Settlement }
 import ./problems { Problem }
 import ./seasons { Delivery, Place, Promise }
+import ./termination { Verdict }
 
 pub data Statement {
   places: List<Place>,   // one for each promise, in the schedule's order
@@ -14,6 +15,7 @@ pub data Statement {
   tolerance: Money,
   rebate: Money,  // for the whole season so far
   settlement: Settlement,
+  termination: Verdict,
 }
 
 pub fn revalue(contract: Contract, schedule: [Promise], delivery: Delivery) -> Statement
@@ -21,6 +23,7 @@ pub fn revalue(contract: Contract, schedule: [Promise], delivery: Delivery) -> S
   contract.validate()
   local = contract.load_zone()
   places = seasons.find_places(contract, local, schedule, delivery)
+  termination.check_minimums_are_scheduled(contract, places)
 
   whole = promised_points(places)
   lost_points: List<Int> = places.map(place => Int(place.lost_points()))
@@ -37,6 +40,7 @@ pub fn revalue(contract: Contract, schedule: [Promise], delivery: Delivery) -> S
     tolerance: percent_of(contract.fee, contract.tolerance.percent()),
     rebate,
     settlement: payments.settle(rebate, delivery.rebate_received, contract.installments, today),
+    termination: termination.judge(contract, places, loss),
   }
 }
 

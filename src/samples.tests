@@ -1,6 +1,6 @@
 // Inputs that the tests share.
 import time
-import ./contracts { Category, Contract }
+import ./contracts { Category, Contract, Count, Minimum }
 import ./payments { Installment }
 import ./seasons { Delivery, Played, Promise, SeriesGame }
 import ./slots { Slot }
@@ -58,4 +58,8 @@ pub fn played(ids: [Str]) -> Delivery {
 // Under `contract`, these are worth 100, 100, 300 and 500.
 pub fn schedule() -> List<Promise> {
   [promise("r1", "regular"), promise("r2", "regular"), promise("d", "derby"), promise("f", "final")]
+}
+
+pub fn in_prime_time(count: Count, category: Str) -> Minimum {
+  Minimum { name: category, count, categories: [category], slots: ["prime"] }
 }

@@ -1,0 +1,65 @@
+// The minimum counts, and the right to terminate.
+import ./amounts { Money, percent_of }
+import ./contracts { Airing, Contract, Minimum }
+import ./problems { Problem }
+import ./seasons { Place }
+
+// How the season stands against one minimum.
+pub data Tally { name: Text, required: Int, counted: Int }
+
+pub data Verdict {
+  may_terminate: Bool,
+  minimums: List<Tally>,
+  loss_limit: Money?,
+  is_over_loss_limit: Bool,
+}
+
+pub fn Tally.is_missed(self) -> Bool { @counted < @required }
+
+// `loss` is before the tolerance, which only concerns the rebate.
+pub fn judge(contract: Contract, places: [Place], loss: Money) -> Verdict {
+  minimums = contract.minimums.map(minimum => tally(contract, minimum, places))
+  loss_limit = contract.terminate_above_percent.map(percent => percent_of(contract.fee, percent))
+  is_over_loss_limit = loss_limit is some(limit) and loss > limit
+  may_terminate = is_over_loss_limit or minimums.any(minimum => minimum.is_missed())
+  Verdict { may_terminate, minimums, loss_limit, is_over_loss_limit }
+}
+
+pub fn tally(contract: Contract, minimum: Minimum, places: [Place]) -> Tally {
+  // A series that ends early lowers a minimum only as far as it puts it out of reach.
+  reachable =
+    places.count(place => place.fate is not :not_needed and is_promised(contract, minimum, place))
+  counted = places.count(place => is_kept(contract, minimum, place))
+  Tally { name: minimum.name, required: min(minimum.count, reachable), counted }
+}
+
+// Without this check, `tally` would quietly lower a minimum that the schedule never met.
+pub fn check_minimums_are_scheduled(contract: Contract, places: [Place]) {
+  for minimum in contract.minimums {
+    if places.count(place => is_promised(contract, minimum, place)) < minimum.count {
+      fail Problem.minimum_not_scheduled(minimum.name)
+    }
+  }
+}
+
+fn is_promised(contract: Contract, minimum: Minimum, place: Place) -> Bool {
+  counts_toward(contract, minimum, place.promised.category, place.promised)
+}
+
+fn is_kept(contract: Contract, minimum: Minimum, place: Place) -> Bool {
+  match place.fate {
+    :delivered(airing) => counts_toward(contract, minimum, place.promised.category, airing)
+    :to_come => is_promised(contract, minimum, place)
+    :not_needed | :lost => false
+  }
+}
+
+// Whether a place of the `promised` category counts toward a minimum when `airing` fills it.
+pub fn counts_toward(contract: Contract, minimum: Minimum, promised: Str, airing: Airing) -> Bool {
+  is_like_for_like =
+    minimum.categories.has(airing.category) or contract.accepts_as_equal(promised, airing.category)
+  has_category =
+    minimum.categories.is_empty() or (minimum.categories.has(promised) and is_like_for_like)
+  has_hour = minimum.slots.is_empty() or (airing.slot is some(slot) and minimum.slots.has(slot))
+  has_category and has_hour and (airing.is_exclusive or not minimum.exclusive_only)
+}
