@@ -4,12 +4,14 @@ import ./amounts { Amount, Money, percent_of, share_of }
 import ./contracts { Contract, Tolerance }
 import ./payments { Settlement }
 import ./problems { Problem }
+import ./replacements
 import ./seasons { Delivery, Place, Promise }
 import ./termination { Verdict }
 
 pub data Statement {
   places: List<Place>,   // one for each promise, in the schedule's order
   losses: List<Amount>,  // each place's part of `loss`
+  unused_replacements: List<Text>,
   fee: Money,
   loss: Money,
   tolerance: Money,
@@ -22,10 +24,12 @@ pub fn revalue(contract: Contract, schedule: [Promise], delivery: Delivery) -> S
     fails Problem {
   contract.validate()
   local = contract.load_zone()
-  places = seasons.find_places(contract, local, schedule, delivery)
+  var places = seasons.find_places(contract, local, schedule, delivery)
   termination.check_minimums_are_scheduled(contract, places)
-
   whole = promised_points(places)
+
+  offers = replacements.value_all(contract, local, delivery.replacements)
+  unused_replacements = replacements.fill(edit places, contract, offers)
   lost_points: List<Int> = places.map(place => Int(place.lost_points()))
 
   // The total is rounded once and then shared out, so that roundings can't pile up.
@@ -35,6 +39,7 @@ pub fn revalue(contract: Contract, schedule: [Promise], delivery: Delivery) -> S
   Statement {
     places,
     losses: amounts.split(loss, lost_points),
+    unused_replacements,
     fee: contract.fee,
     loss,
     tolerance: percent_of(contract.fee, contract.tolerance.percent()),

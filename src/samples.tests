@@ -2,7 +2,7 @@
 import time
 import ./contracts { Category, Contract, Count, Minimum }
 import ./payments { Installment }
-import ./seasons { Delivery, Played, Promise, SeriesGame }
+import ./seasons { Acceptance, Delivery, Played, Promise, Replacement, SeriesGame }
 import ./slots { Slot }
 
 pub fn clock(text: Str) -> time.TimeOfDay { time.TimeOfDay.read(text) else panic("not a time") }
@@ -62,4 +62,8 @@ pub fn schedule() -> List<Promise> {
 
 pub fn in_prime_time(count: Count, category: Str) -> Minimum {
   Minimum { name: category, count, categories: [category], slots: ["prime"] }
+}
+
+pub fn offer(id: Str, category: Str, take accepted: Acceptance = :for_any) -> Replacement {
+  Replacement { id, category, kickoff: may_day("20:00"), accepted }
 }

@@ -19,16 +19,32 @@ pub data Promise {
 // A promised match that was delivered, or has a new date. What's left out is as promised.
 pub data Played { id: Text, kickoff: Moment? = none, is_exclusive: Bool? = none }
 
+// Which promises the service agreed that a replacement may stand in for. It fills at most one.
+pub type Acceptance = no | for_any | for_one_of(List<Text>)
+
+// An event from outside the schedule, offered in place of a match that was lost.
+pub data Replacement {
+  id: Text,
+  category: Text,
+  kickoff: Moment,
+  is_exclusive: Bool = true,
+  accepted: Acceptance,
+}
+
 pub data Delivery {
   as_of: Moment,
   played: List<Played>,
   canceled: List<Text> = [],
+  replacements: List<Replacement> = [],
   series_ended_after: Map<Text, GameNumber> = Map(),
   rebate_received: Money = 0,  // already refunded, or taken off installments that are now past
 }
 
+pub data Substitute { id: Text, airing: Airing }
+
 pub type Fate =
   | delivered(Airing)
+  | replaced(Substitute)
   | to_come
   | not_needed  // Its series ended before it.
   | lost
@@ -42,12 +58,13 @@ pub fn Place.lost_points(self) -> Points {
   match @fate {
     // A match that's worth more than was promised doesn't make up for another.
     :delivered(airing) => max(@promised.points - airing.points, 0)
+    :replaced(substitute) => max(@promised.points - substitute.airing.points, 0)
     :to_come | :not_needed => 0
     :lost => @promised.points
   }
 }
 
-// Returns a place for each promise, in order.
+// Returns a place for each promise, in order, before any replacement is credited.
 pub fn find_places(
   contract: Contract,
   local: zone.Zone,
@@ -75,11 +92,16 @@ pub fn find_places(
 fn check_names(schedule: [Promise], delivery: Delivery) {
   promised_ids = schedule.map(promise => promise.id)
   played_ids = delivery.played.map(played => played.id)
-  check_distinct(:event, promised_ids)
   check_distinct(:event, played_ids)
+
+  // A promised match has a place of its own, so it can't also be a replacement.
+  check_distinct(:event, promised_ids + delivery.replacements.map(replacement => replacement.id))
 
   promised = Set.of(promised_ids)
   check_known(:event, played_ids + delivery.canceled, id => promised.has(id))
+  for replacement in delivery.replacements {
+    if replacement.accepted is :for_one_of(ids) { check_known(:event, ids, id => promised.has(id)) }
+  }
 
   series = Set.of(schedule.filter_map(promise => promise.if_series_reaches?.series))
   check_known(:series, delivery.series_ended_after.keys(), name => series.has(name))

@@ -49,6 +49,8 @@ fn is_promised(contract: Contract, minimum: Minimum, place: Place) -> Bool {
 fn is_kept(contract: Contract, minimum: Minimum, place: Place) -> Bool {
   match place.fate {
     :delivered(airing) => counts_toward(contract, minimum, place.promised.category, airing)
+    :replaced(substitute) =>
+      counts_toward(contract, minimum, place.promised.category, substitute.airing)
     :to_come => is_promised(contract, minimum, place)
     :not_needed | :lost => false
   }
