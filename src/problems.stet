@@ -15,6 +15,7 @@ pub type Problem =
   | series_result_missing(id: Text)
   | worthless_schedule
   | weights_too_large
+  | replacements_too_entangled
 
 pub Problem is Shown {
   fn text(self) -> Text {
@@ -33,6 +34,8 @@ pub Problem is Shown {
         "\"{id}\" wasn't played: say when its series ended, or list it as canceled"
       :worthless_schedule => "the schedule has no match of any value to spread the fee over"
       :weights_too_large => "the schedule's weights are too large to add up: scale them all down"
+      :replacements_too_entangled =>
+        "there are too many ways to share the replacements among the minimums: say what each is for"
     }
   }
 }

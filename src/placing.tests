@@ -1,0 +1,86 @@
+import random
+import ./rebates { Statement, revalue }
+import ./samples { in_prime_time, may_day, offer, played, promise }
+import ./seasons { Delivery, Promise, Replacement }
+
+fn all_lost(schedule: [Promise], minimums: [Minimum], offers: [Replacement]) -> Statement {
+  contract = Contract { ..samples.contract(), minimums }
+  revalue(contract, schedule, Delivery { ..played([]), replacements: offers })
+}
+
+// Ten derbies are lost. Ten replacements are in prime time but shared, and are worth 50 each. Ten
+// more are exclusive but in the afternoon, and are worth 80 each.
+fn prime_or_exclusive(prime: Int, exclusive: Int) -> Statement {
+  shared = List.filled_by(10, n => Replacement { ..offer("s{n}", "derby"), is_exclusive: false })
+  early =
+    List.filled_by(10, n => Replacement { ..offer("e{n}", "derby"), kickoff: may_day("15:00") })
+  minimums = [
+    Minimum { name: "all", count: 8 },
+    in_prime_time(prime, "derby"),
+    Minimum { name: "exclusive", count: exclusive, exclusive_only: true },
+  ]
+  all_lost(List.filled_by(10, n => promise("d{n}", "derby")), minimums, shared + early)
+}
+
+test "the minimums get as many replacements as they need, and the rest earn the most credit" {
+  prime = each(0..=6)
+  statement = prime_or_exclusive(prime, 4)
+  expect not statement.termination.may_terminate
+  expect statement.loss.units == 100 * (50 * prime + 20 * (10 - prime))
+}
+
+test "minimums that can't be met together leave every replacement to earn the most credit" {
+  statement = prime_or_exclusive(6, 5)
+  expect statement.termination.may_terminate and statement.loss == 200
+}
+
+test "one replacement can't rescue two places' minimums" {
+  schedule = [promise("f", "final"), promise("s", "super_cup")]
+  minimums = [in_prime_time(1, "final"), in_prime_time(1, "super_cup")]
+  expect all_lost(schedule, minimums, [offer("x", "super_cup")]).termination.may_terminate
+}
+
+// Poses set cover as a season: some matches are lost, each event has a category of its own, and
+// each group is a minimum that needs one of its events. Returns whether they were all met.
+fn covers(groups: [List<Int>], events: Size, lost: Size, max_dead_ends: Size = 1000) -> Bool {
+  var contract = samples.contract()
+  for event in 0..events {
+    contract.categories["c{event}"] = contracts.Category { weight: 1, is_final: false }
+  }
+
+  for at, group in groups {
+    categories = group.map(event => "c{event}") + ["regular"]
+    contract.minimums.push(Minimum { name: "m{at}", count: 1, categories })
+  }
+
+  local = contract.load_zone()
+  schedule = List.filled_by(lost, at => promise("p{at}", "regular"))
+  places = seasons.find_places(contract, local, schedule, played([]))
+  offered = List.filled_by(events, event => offer("e{event}", "c{event}"))
+  chosen = choose(contract, places, replacements.value_all(contract, local, offered), max_dead_ends)
+  groups.all(group => group.any(event => chosen[event] is not none))
+}
+
+test "the event that meets the most minimums is passed over if only the others meet them all" {
+  expect covers([[0, 1], [0, 1], [1], [0, 2], [0, 2], [2]], 3, 2)
+}
+
+test "a search that meets too many dead ends refuses the season" {
+  every_two: List<List<Int>> = [[0, 1], [0, 2], [0, 3], [1, 2], [1, 3], [2, 3]]
+  expect covers(every_two, 4, 3)
+  expect not covers(every_two, 4, 2)
+  expect covers(every_two, 4, 2, max_dead_ends: 0) fails :replacements_too_entangled
+}
+
+test "overlapping minimums are met whenever any choice of events meets them" (seed: u64) {
+  var rng = random.new(seed)
+  groups = List<List<Int>>.filled_by(8, _ => [rng.below(6), rng.below(6)])
+
+  var is_possible = false
+  for choice in 0..6 * 6 * 6 {
+    three = [choice % 6, choice / 6 % 6, choice / 36]
+    if groups.all(group => group.any(event => three.has(event))) { is_possible = true }
+  }
+
+  expect covers(groups, 6, 3) == is_possible
+}
