@@ -1,4 +1,5 @@
 // The terms of a contract, and what they make a match worth.
+import json { Json }
 import time
 import tzdata
 import zone
@@ -43,7 +44,7 @@ pub data Minimum {
   exclusive_only: Bool = false,
 }
 
-pub data Contract {
+pub data Contract is Json {
   fee: Money,
   installments: List<Installment>,  // all of them, including those that have been paid
   categories: Map<Text, Category>,

@@ -1,4 +1,5 @@
 // What was promised, what was delivered, and what became of each promise.
+import json { Json }
 import zone
 import ./amounts { Money }
 import ./contracts { Airing, Contract, Points }
@@ -8,7 +9,7 @@ pub type GameNumber = Int where it >= 1, "must be at least 1"
 pub data SeriesGame { series: Text, game: GameNumber }
 
 // One match of the promised schedule.
-pub data Promise {
+pub data Promise is Json {
   id: Text,
   category: Text,
   kickoff: Moment,
@@ -31,7 +32,7 @@ pub data Replacement {
   accepted: Acceptance,
 }
 
-pub data Delivery {
+pub data Delivery is Json {
   as_of: Moment,
   played: List<Played>,
   canceled: List<Text> = [],

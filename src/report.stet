@@ -1,0 +1,97 @@
+// A statement, written out for people.
+import printf
+import unicode { format_table }
+import ./amounts { Amount }
+import ./contracts { Airing }
+import ./payments { Settlement }
+import ./rebates { Statement }
+import ./seasons { Place }
+import ./termination { Verdict }
+
+pub fn text(statement: Statement) -> Text {
+  sections = [
+    matches(statement),
+    totals(statement),
+    installments(statement.settlement),
+    verdict(statement.termination),
+  ]
+  sections.join("\n")
+}
+
+fn matches(statement: Statement) -> Text {
+  var rows: List<List<Text>> = [["Match", "Promised", "Outcome", "Loss"]]
+  for at, place in statement.places {
+    rows.push([place.id, describe(place.promised), outcome(place), money(statement.losses[at])])
+  }
+
+  var section = format_table(rows, [:left, :left, :left, :right])
+  for id in statement.unused_replacements {
+    section.add("Replacement not credited: {printf.replace_control_chars(id)}\n")
+  }
+
+  section
+}
+
+fn outcome(place: Place) -> Text {
+  match place.fate {
+    :delivered(airing) => if airing == place.promised { "as promised" } else { describe(airing) }
+    :replaced(substitute) => "by {substitute.id}: {describe(substitute.airing)}"
+    :to_come => "still to come"
+    :not_needed => "not needed"
+    :lost => "lost"
+  }
+}
+
+fn describe(airing: Airing) -> Text {
+  rights = if airing.is_exclusive { "" } else { ", shared" }
+  "{airing.category}, {airing.slot else "other hours"}{rights}"
+}
+
+fn totals(statement: Statement) -> Text {
+  var rows: List<List<Text>> = [
+    ["Fee", money(statement.fee)],
+    ["Loss", money(statement.loss)],
+    ["Tolerance", money(statement.tolerance)],
+    ["Rebate", money(statement.rebate)],
+  ]
+
+  Settlement { received, refund, clawback, .. } = statement.settlement
+  if received > 0 { rows.push(["Already received", money(received)]) }
+  if refund > 0 { rows.push(["Refund in cash", money(refund)]) }
+  if clawback > 0 { rows.push(["To pay back", money(clawback)]) }
+  format_table(rows, [:left, :right])
+}
+
+fn installments(settlement: Settlement) -> Text {
+  if settlement.installments.is_empty() { return "No installments remain.\n" }
+
+  var rows: List<List<Text>> = [["Due", "Installment", "Credit", "Payable"]]
+  for reduced in settlement.installments {
+    rows.push([
+      "{reduced.due}",
+      money(reduced.amount),
+      money(reduced.credit),
+      money(reduced.payable),
+    ])
+  }
+
+  format_table(rows, [:left, :right, :right, :right])
+}
+
+fn verdict(found: Verdict) -> Text {
+  var section = "Right to terminate: {if found.may_terminate { "yes" } else { "no" }}\n"
+  for tally in found.minimums {
+    name = printf.replace_control_chars(tally.name)
+    state = if tally.is_missed() { "missed" } else { "met" }
+    section.add("- {name}: {state} ({tally.counted} counted, {tally.required} required)\n")
+  }
+
+  if found.loss_limit is some(limit) {
+    side = if found.is_over_loss_limit { "over" } else { "within" }
+    section.add("- the loss is {side} the limit of {money(limit)}\n")
+  }
+
+  section
+}
+
+fn money(amount: Amount) -> Text { amount.text().with_commas() }
