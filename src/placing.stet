@@ -1,5 +1,5 @@
-// Chooses a place for each replacement, so that together they earn the most credit. If that would
-// miss a minimum, and another placing would meet them all, the minimums come first.
+// Chooses a place for each replacement. Of the placings that meet every minimum, or of them all if
+// none does, it looks for the one that earns the most credit.
 import ./assignment
 import ./contracts { Contract, Minimum }
 import ./problems { Problem }
@@ -15,19 +15,23 @@ data Need { minimum: Minimum, shortfall: Int }
 
 type Board { contract: read Contract, places: [Place], offers: [Offer], needs: List<Need> }
 
-// Meeting several overlapping minimums at once is as hard as set cover, so a contrived season could
-// keep the search going for years. It refuses the season after this many wrong turns, and never
-// guesses.
-const default_max_dead_ends = 1000
+pub data Placing {
+  places: List<Int?>,  // the position of each offer's place, or none if it gets none
+  is_optimal: Bool,    // false if the search stopped before it had ruled out a larger credit
+}
 
-// Returns the position of each offer's place, or none if it gets none. The points of all the places
-// have to add up to an Int.
+// Meeting overlapping minimums is as hard as set cover, so a search could go on for years. This is
+// about how many pairs it may weigh once it has followed its first lead to the end.
+const default_effort = 1_000_000
+
+// The points of all the places have to add up to an Int. Fails if the effort runs out before it's
+// known whether the minimums can be met.
 pub fn choose(
   contract: Contract,
   places: [Place],
   offers: [Offer],
-  max_dead_ends: Size = default_max_dead_ends,
-) -> List<Int?> {
+  effort: Size = default_effort,
+) -> Placing {
   var needs = List<Need>()
   for minimum in contract.minimums {
     tally = termination.tally(contract, minimum, places)
@@ -37,47 +41,69 @@ pub fn choose(
   }
 
   board = Board { contract, places, offers, needs }
-  var dead_ends_left = max_dead_ends
-  plan = board.meet_needs(Decisions {}, edit dead_ends_left) else board.best(Decisions {}, [])
+  pairs_per_step = offers.size * places.count(place => place.fate is :lost)
+  (found, is_optimal) = board.meet_needs(needs.size + 1 + effort / (pairs_per_step + 1))
+  if found is none and not is_optimal { fail Problem.replacements_too_entangled }
 
+  plan = found else board.best(Decisions {}, [])
   var chosen = List<Int?>.filled(offers.size, none)
   for pair in plan { chosen[pair.offer] = pair.place }
-  chosen
+  Placing { places: chosen, is_optimal }
 }
 
-// The pairs that the search has set aside for the minimums, and those that led to a dead end.
+// A branch of the search: the plans that have all of the reserved pairs and none of the banned
+// ones.
 data Decisions { reserved: List<Pair> = [], banned: List<Pair> = [] }
 
-// Returns a plan that meets every need, or none if there isn't one. It reserves a pair at a time,
-// until placing the rest for the most credit leaves no need unmet.
-fn Board.meet_needs(self, take decisions: Decisions, edit dead_ends_left: Size) -> List<Pair>? {
-  loop {
-    plan = @best(decisions, [])
-    if @needs.all(need => @surplus(plan, need) >= 0) { return plan }
-
-    pair = try @pair_to_reserve(decisions, plan)
-    deeper = Decisions { ..decisions, reserved: decisions.reserved + [pair] }
-    if @meet_needs(deeper, edit dead_ends_left) is some(found) { return found }
-
-    if dead_ends_left == 0 { fail Problem.replacements_too_entangled }
-    dead_ends_left -= 1
-    decisions.banned.push(pair)
-  }
+// Divides a branch by the first of these pairs that a plan lacks. The last part has them all.
+fn Decisions.split(self, pairs: [Pair]) -> List<Decisions> {
+  List.filled_by(pairs.size + 1, kept => Decisions {
+    reserved: @reserved + pairs[..kept],
+    banned: @banned + pairs[kept..].first_items(1),
+  })
 }
 
-// Given a plan that leaves a need unmet, gathers the needs that compete with that one, and returns
-// the pair that does most for them. Returns none if they can't all be met.
-fn Board.pair_to_reserve(self, decisions: Decisions, take plan: List<Pair>) -> Pair? {
-  var rivals = List<Need>()
-  while @needs.first_where(need => @surplus(plan, need) < 0 and not rivals.has(need))
-      is some(unmet) {
+// Searches by branch and bound. Returns the best plan that it found to meet every need, and whether
+// it finished.
+fn Board.meet_needs(self, max_steps: Int) -> (List<Pair>?, Bool) {
+  var found: List<Pair>? = none, branches: List<Decisions> = [Decisions {}]
+  for _ in 0..max_steps {
+    decisions = branches.pop() else break
+    richest = @best(decisions, [])
+    if found is some(plan) and @total_credit(richest) <= @total_credit(plan) { continue }
+
+    if @needs.all(need => @surplus(richest, need) >= 0) {
+      found = richest
+    } else if @pairs_to_reserve(decisions, richest) is some(pairs) {
+      branches.append(decisions.split(pairs))
+    }
+  }
+
+  (found, branches.is_empty())
+}
+
+// Gathers the needs that compete with one that the richest plan leaves unmet, and returns just
+// enough pairs to meet one of them. Returns none if they can't all be met.
+fn Board.pairs_to_reserve(self, decisions: Decisions, richest: [Pair]) -> List<Pair>? {
+  var plan = copy richest, rivals = List<Need>()
+  loop {
+    unmet = @needs.first_where(need => @surplus(plan, need) < 0 and not rivals.has(need)) else break
     rivals.push(unmet)
     plan = try @best_if_enough(decisions, [unmet])
     if rivals.size > 1 { plan = try @best_if_enough(decisions, rivals) }
   }
 
-  open = plan.filter(pair => not decisions.reserved.has(pair))
-  open.max_by(pair => @gain(pair, rivals)) else panic("the reserved pairs weren't enough alone")
+  // The best pairs to try are those that help most, and give up least of their place's credit.
+  var displaced = List.filled(@places.size, 0)
+  for pair in richest { displaced[pair.place] = @credit(pair) }
+  already = decisions.reserved.size
+  plan[already..].sort_by(pair => displaced[pair.place] - @gain(pair, rivals))
+
+  for end in already + 1..=plan.size {
+    if rivals.any(need => @surplus(plan[..end], need) >= 0) { return copy plan[already..end] }
+  }
+
+  panic("a plan that covers the rivals' combined shortfall meets one of them")
 }
 
 // Returns none if even the best plan for these needs is short of their combined shortfall.
@@ -87,6 +113,7 @@ fn Board.best_if_enough(self, decisions: Decisions, needs: [Need]) -> List<Pair>
 }
 
 // Returns the plan that counts most often toward the favored needs, and then earns the most credit.
+// It starts with the reserved pairs.
 fn Board.best(self, decisions: Decisions, favored: [Need]) -> List<Pair> {
   var plan = decisions.reserved
 
@@ -118,9 +145,14 @@ fn Board.allows(self, pair: Pair, decisions: Decisions) -> Bool {
 
 // Counting toward one need outweighs all the credit that a season can earn.
 fn Board.gain(self, pair: Pair, favored: [Need]) -> i128 {
-  credit = min(@offers[pair.offer].airing.points, @places[pair.place].promised.points)
-  (i128(favored.count(need => @helps(pair, need))) << 63) + credit
+  (i128(favored.count(need => @helps(pair, need))) << 63) + @credit(pair)
 }
+
+fn Board.credit(self, pair: Pair) -> Int {
+  min(@offers[pair.offer].airing.points, @places[pair.place].promised.points)
+}
+
+fn Board.total_credit(self, plan: [Pair]) -> Int { plan.sum(pair => @credit(pair)) }
 
 fn Board.surplus(self, plan: [Pair], need: Need) -> Int {
   plan.count(pair => @helps(pair, need)) - need.shortfall

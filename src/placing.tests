@@ -1,5 +1,6 @@
 import random
 import ./rebates { Statement, revalue }
+import ./report
 import ./samples { in_prime_time, may_day, offer, played, promise }
 import ./seasons { Delivery, Promise, Replacement }
 
@@ -34,6 +35,20 @@ test "minimums that can't be met together leave every replacement to earn the mo
   expect statement.termination.may_terminate and statement.loss == 200
 }
 
+test "a minimum is met in the place where that costs the least credit" {
+  shared = ["s1", "s2"].map(id => Replacement { ..offer(id, "derby"), is_exclusive: false })
+  early = ["e1", "e2"].map(id => Replacement { ..offer(id, "derby"), kickoff: may_day("15:00") })
+  prime = Minimum { name: "prime", count: 1, slots: ["prime"] }
+  statement = all_lost([promise("d", "derby"), promise("r", "regular")], [prime], shared + early)
+  expect statement.losses == [150, 0] and statement.is_placing_optimal
+  expect not statement.termination.may_terminate
+}
+
+test "a statement says when the search was cut short" {
+  statement = prime_or_exclusive(5, 4)
+  expect not statement.is_placing_optimal and report.text(statement).contains("Too many placings")
+}
+
 test "one replacement can't rescue two places' minimums" {
   schedule = [promise("f", "final"), promise("s", "super_cup")]
   minimums = [in_prime_time(1, "final"), in_prime_time(1, "super_cup")]
@@ -42,7 +57,7 @@ test "one replacement can't rescue two places' minimums" {
 
 // Poses set cover as a season: some matches are lost, each event has a category of its own, and
 // each group is a minimum that needs one of its events. Returns whether they were all met.
-fn covers(groups: [List<Int>], events: Size, lost: Size, max_dead_ends: Size = 1000) -> Bool {
+fn covers(groups: [List<Int>], events: Size, lost: Size, effort: Size = default_effort) -> Bool {
   var contract = samples.contract()
   for event in 0..events {
     contract.categories["c{event}"] = contracts.Category { weight: 1, is_final: false }
@@ -57,19 +72,29 @@ fn covers(groups: [List<Int>], events: Size, lost: Size, max_dead_ends: Size = 1
   schedule = List.filled_by(lost, at => promise("p{at}", "regular"))
   places = seasons.find_places(contract, local, schedule, played([]))
   offered = List.filled_by(events, event => offer("e{event}", "c{event}"))
-  chosen = choose(contract, places, replacements.value_all(contract, local, offered), max_dead_ends)
-  groups.all(group => group.any(event => chosen[event] is not none))
+  chosen = choose(contract, places, replacements.value_all(contract, local, offered), effort)
+  groups.all(group => group.any(event => chosen.places[event] is not none))
 }
 
 test "the event that meets the most minimums is passed over if only the others meet them all" {
   expect covers([[0, 1], [0, 1], [1], [0, 2], [0, 2], [2]], 3, 2)
 }
 
-test "a search that meets too many dead ends refuses the season" {
-  every_two: List<List<Int>> = [[0, 1], [0, 2], [0, 3], [1, 2], [1, 3], [2, 3]]
-  expect covers(every_two, 4, 3)
-  expect not covers(every_two, 4, 2)
-  expect covers(every_two, 4, 2, max_dead_ends: 0) fails :replacements_too_entangled
+// Every two of the events make a group, so a cover needs all of them but one.
+fn every_two(events: Size) -> List<List<Int>> {
+  var groups = List<List<Int>>()
+  for second in 0..events {
+    for first in 0..second { groups.push([first, second]) }
+  }
+
+  groups
+}
+
+test "a search that can't settle the minimums in time refuses the season" {
+  events = each(4, 6)
+  expect covers(every_two(events), events, events - 1)
+  expect not covers(every_two(events), events, events - 2)
+  expect covers(every_two(6), 6, 4, effort: 0) fails :replacements_too_entangled
 }
 
 test "overlapping minimums are met whenever any choice of events meets them" (seed: u64) {

@@ -3,6 +3,7 @@
 import ./amounts { Amount, Money, percent_of, share_of }
 import ./contracts { Contract, Tolerance }
 import ./payments { Settlement }
+import ./placing
 import ./problems { Problem }
 import ./replacements
 import ./seasons { Delivery, Place, Promise }
@@ -12,6 +13,7 @@ pub data Statement {
   places: List<Place>,   // one for each promise, in the schedule's order
   losses: List<Amount>,  // each place's part of `loss`
   unused_replacements: List<Text>,
+  is_placing_optimal: Bool,  // If not, the replacements might earn more in other places.
   fee: Money,
   loss: Money,
   tolerance: Money,
@@ -29,7 +31,9 @@ pub fn revalue(contract: Contract, schedule: [Promise], delivery: Delivery) -> S
   whole = promised_points(places)
 
   offers = replacements.value_all(contract, local, delivery.replacements)
-  unused_replacements = replacements.fill(edit places, contract, offers)
+  chosen = placing.choose(contract, places, offers)
+  unused_replacements = replacements.fill(edit places, contract, offers, chosen.places)
+
   lost_points: List<Int> = places.map(place => Int(place.lost_points()))
 
   // The total is rounded once and then shared out, so that roundings can't pile up.
@@ -40,6 +44,7 @@ pub fn revalue(contract: Contract, schedule: [Promise], delivery: Delivery) -> S
     places,
     losses: amounts.split(loss, lost_points),
     unused_replacements,
+    is_placing_optimal: chosen.is_optimal,
     fee: contract.fee,
     loss,
     tolerance: percent_of(contract.fee, contract.tolerance.percent()),

@@ -1,7 +1,6 @@
 // Which replacement may fill which place. The module placing chooses among those that may.
 import zone
 import ./contracts { Airing, Contract }
-import ./placing
 import ./seasons { Acceptance, Place, Replacement, Substitute }
 
 // A replacement, as the contract values it.
@@ -29,10 +28,13 @@ pub fn Offer.may_fill(self, place: Place, contract: Contract) -> Bool {
     and contract.allows_replacement(place.promised.category, @airing.category)
 }
 
-// Puts offers in the places that were lost, and returns the ids of the offers that are left over.
-pub fn fill(edit places: List<Place>, contract: Contract, offers: [Offer]) -> List<Text> {
-  chosen = placing.choose(contract, places, offers)
-
+// Puts each offer in the place chosen for it, and returns the ids of the offers that are left over.
+pub fn fill(
+  edit places: List<Place>,
+  contract: Contract,
+  offers: [Offer],
+  chosen: [Int?],
+) -> List<Text> {
   var unused = List<Text>()
   for at, offer in offers {
     if chosen[at] is some(index) {

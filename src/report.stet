@@ -29,6 +29,12 @@ fn matches(statement: Statement) -> Text {
     section.add("Replacement not credited: {printf.replace_control_chars(id)}\n")
   }
 
+  if not statement.is_placing_optimal {
+    section.add(
+      "Too many placings to try them all: another may credit the replacements with more.\n"
+    )
+  }
+
   section
 }
 

@@ -1,0 +1,36 @@
+#!/bin/sh
+# Runs the built program on a season as long as Major League Baseball's, with every match lost.
+set -eu
+matches=${1:-2430}
+last_line='$s/,$//'
+
+cat > contract.json <<END
+{"fee": ${matches}00, "installments": [{"due": "2027-12-01", "amount": ${matches}00}],
+ "last_day": "2027-10-31", "time_zone": "UTC",
+ "categories": {"regular": {"weight": 1, "is_final": false}},
+ "slots": [{"name": "prime", "from": "19:00", "until": "22:00", "percent": 100}],
+ "other_hours_percent": 80, "non_exclusive_percent": 50, "tolerance": {"threshold": 5},
+ "minimums": [{"name": "prime", "count": $((matches / 10)), "slots": ["prime"]}]}
+END
+
+# Prints a line of JSON for each match, with an id that starts with $1 and the fields in $2.
+events() {
+  seq "$matches" | sed "s/.*/{\"id\": \"$1&\", \"category\": \"regular\", $2},/"
+}
+
+evening='"kickoff": "2027-05-01T20:00:00Z"'
+morning='"kickoff": "2027-05-01T09:00:00Z"'
+accepted='"accepted": "for_any"'
+echo "[$(events match "$evening" | sed "$last_line")]" > schedule.json
+
+# The mornings are worth more, but the minimum needs a tenth of the shared evenings.
+cat > delivery.json <<END
+{"as_of": "2027-11-01T00:00:00Z", "played": [], "replacements": [
+$(events morning "$morning, $accepted")
+$(events shared "$evening, $accepted, \"is_exclusive\": false" | sed "$last_line")]}
+END
+
+"$PROGRAM" contract.json schedule.json delivery.json > statement
+shared=$((matches / 10))
+tr -d , < statement | grep -x "Rebate  *$((50 * shared + 20 * (matches - shared))).00"
+grep -x 'Right to terminate: no' statement
