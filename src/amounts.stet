@@ -17,13 +17,26 @@ pub fn share_of(amount: Money, part: Int, whole: Int) -> Money {
   amount.mul_div(part, whole, :half_up) else panic("a share is no larger than the amount")
 }
 
+pub spec fn percent_in_cents(amount: Money, percent: Percent) -> Int {
+  (amount.units * percent.units + 5_000) / 10_000
+}
+
 pub fn percent_of(amount: Money, percent: Percent) -> Money {
+  claim result.units == percent_in_cents(amount, percent)
+
   share_of(amount, percent.units, 10_000)
 }
 
 // Splits an amount in proportion to the weights, to the cent. Zero can be split even if there's no
 // weight to split it by.
 pub fn split(amount: Money, weights: [Int]) -> List<Amount> {
+  claim result.size == weights.size and result.sum(share => share.units) == amount.units
+
+  // Weights that are themselves cents, and cover the amount, each cover their own share.
+  claim if weights.all(weight => weight >= 0) and amount.units <= weights.sum() {
+    every at, share in result { 0 <= share.units <= weights[at] }
+  }
+
   if amount == 0 { return List<Amount>.filled(weights.size, 0) }
 
   amount.split_by_weights(weights) else panic("there's no weight to split an amount by")

@@ -14,6 +14,16 @@ pub data Settlement {
   clawback: Money,  // what the service pays back, if it had received more than the rebate now is
 }
 
+// Every cent of the rebate reaches the service once, and no installment goes below zero or up.
+pub spec fn Settlement.pays_exactly(self, rebate: Money) -> Bool {
+  credited = @installments.sum(reduced => reduced.credit.units)
+  @received.units + credited + @refund.units - @clawback.units == rebate.units
+    and every reduced in @installments {
+      0 <= reduced.payable <= reduced.amount
+        and reduced.payable.units + reduced.credit.units == reduced.amount.units
+    }
+}
+
 // Spreads what's still owed of a rebate over the installments that are due after today, in
 // proportion to their amounts.
 pub fn settle(
@@ -22,6 +32,10 @@ pub fn settle(
   installments: [Installment],
   today: time.Date,
 ) -> Settlement {
+  claim result.pays_exactly(rebate) and result.received == received
+  claim result.clawback.units == max(received.units - rebate.units, 0)
+  claim every reduced in result.installments { reduced.due > today }
+
   remaining = installments.filter(installment => installment.due > today)
   cents: List<Int> = remaining.map(installment => installment.amount.units)
 

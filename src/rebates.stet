@@ -1,6 +1,6 @@
 // The library's entry point: `revalue` turns a contract, a schedule and a delivery into a
 // statement.
-import ./amounts { Amount, Money, percent_of, share_of }
+import ./amounts { Amount, Money, percent_in_cents, percent_of, share_of }
 import ./contracts { Contract, Tolerance }
 import ./payments { Settlement }
 import ./placing
@@ -24,6 +24,19 @@ pub data Statement {
 
 pub fn revalue(contract: Contract, schedule: [Promise], delivery: Delivery) -> Statement
     fails Problem {
+  claim if succeeds { result.rebate <= result.loss <= contract.fee }
+  claim if succeeds { result.losses.sum(part => part.units) == result.loss.units }
+  claim if succeeds {
+    result.rebate.units == agreed_rebate(contract, result.loss.units)
+  }
+
+  claim if succeeds {
+    result.settlement.pays_exactly(result.rebate)
+      and result.settlement.received == delivery.rebate_received
+  }
+
+  claim if succeeds { result.termination.follows(contract, result.loss) }
+
   contract.validate()
   local = contract.load_zone()
   var places = seasons.find_places(contract, local, schedule, delivery)
@@ -64,6 +77,17 @@ fn promised_points(places: [Place]) -> Int {
 
   if total == 0 { fail Problem.worthless_schedule }
   total
+}
+
+spec fn agreed_rebate(contract: Contract, lost_cents: Int) -> Int {
+  match contract.tolerance {
+    :deductible(percent) => max(lost_cents - percent_in_cents(contract.fee, percent), 0)
+    :threshold(percent) => if lost_cents > percent_in_cents(contract.fee, percent) {
+      lost_cents
+    } else {
+      0
+    }
+  }
 }
 
 fn after_tolerance(loss: Money, fee: Money, tolerance: Tolerance) -> Money {

@@ -1,5 +1,5 @@
 // The minimum counts, and the right to terminate.
-import ./amounts { Money, percent_of }
+import ./amounts { Money, percent_in_cents, percent_of }
 import ./contracts { Airing, Contract, Minimum }
 import ./problems { Problem }
 import ./seasons { Place }
@@ -16,8 +16,19 @@ pub data Verdict {
 
 pub fn Tally.is_missed(self) -> Bool { @counted < @required }
 
+// The right arises on the contract's two grounds and no other, and no minimum is skipped or raised.
+pub spec fn Verdict.follows(self, contract: Contract, loss: Money) -> Bool {
+  is_over = contract.terminate_above_percent is some(percent)
+    and loss.units > percent_in_cents(contract.fee, percent)
+  @may_terminate == (is_over or any found in @minimums { found.counted < found.required })
+    and @minimums.size == contract.minimums.size
+    and every at, found in @minimums { found.required <= contract.minimums[at].count }
+}
+
 // `loss` is before the tolerance, which only concerns the rebate.
 pub fn judge(contract: Contract, places: [Place], loss: Money) -> Verdict {
+  claim result.follows(contract, loss)
+
   minimums = contract.minimums.map(minimum => tally(contract, minimum, places))
   loss_limit = contract.terminate_above_percent.map(percent => percent_of(contract.fee, percent))
   is_over_loss_limit = loss_limit is some(limit) and loss > limit
