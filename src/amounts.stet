@@ -31,6 +31,9 @@ pub fn percent_of(amount: Money, percent: Percent) -> Money {
 // weight to split it by.
 pub fn split(amount: Money, weights: [Int]) -> List<Amount> {
   claim result.size == weights.size and result.sum(share => share.units) == amount.units
+  claim every at, weight in weights {
+    if weight == 0 { result[at] == 0 }
+  }
 
   // Weights that are themselves cents, and cover the amount, each cover their own share.
   claim if weights.all(weight => weight >= 0) and amount.units <= weights.sum() {

@@ -41,8 +41,14 @@ pub Problem is Shown {
 }
 
 pub fn check_distinct(kind: Kind, names: [Text]) {
+  claim succeeds == every j in 0..names.size {
+    every i in 0..j { names[i] != names[j] }
+  }
+
   var seen = Set<Text>()
-  for name in names {
+  for at, name in names {
+    invariant every earlier: Text { seen.has(earlier) == names[..at].has(earlier) }
+
     if seen.has(name) { fail Problem.repeated(kind, name) }
     seen.add(name)
   }

@@ -6,7 +6,7 @@ import ./payments { Settlement }
 import ./placing
 import ./problems { Problem }
 import ./replacements
-import ./seasons { Delivery, Place, Promise }
+import ./seasons { Delivery, Place, Promise, Replacement }
 import ./termination { Verdict }
 
 pub data Statement {
@@ -24,6 +24,28 @@ pub data Statement {
 
 pub fn revalue(contract: Contract, schedule: [Promise], delivery: Delivery) -> Statement
     fails Problem {
+  // One delivered match fills at most one place.
+  claim if succeeds { seasons.have_distinct_ids(schedule, delivery.replacements) }
+  claim if succeeds {
+    result.places.size == schedule.size and replacements.uses_each_once(result.places)
+  }
+
+  claim if succeeds {
+    every at, place in result.places {
+      if place.fate is :replaced(substitute) {
+        any event in delivery.replacements {
+          event.id == substitute.id and is_agreed(event, schedule[at], contract)
+        }
+      }
+    }
+  }
+
+  claim if succeeds {
+    every at, promise in schedule {
+      if promise.is_beyond_series_end(delivery) { result.losses[at] == 0 }
+    }
+  }
+
   claim if succeeds { result.rebate <= result.loss <= contract.fee }
   claim if succeeds { result.losses.sum(part => part.units) == result.loss.units }
   claim if succeeds {
@@ -77,6 +99,14 @@ fn promised_points(places: [Place]) -> Int {
 
   if total == 0 { fail Problem.worthless_schedule }
   total
+}
+
+// The service accepted this event for this promise, and if that's a final, so does the contract.
+spec fn is_agreed(event: Replacement, promise: Promise, contract: Contract) -> Bool {
+  (event.accepted is :for_any or (event.accepted is :for_one_of(ids) and ids.has(promise.id)))
+    and if contract.categories.get(promise.category) is some(category) and category.is_final {
+      event.category == promise.category or category.equals.has(event.category)
+    }
 }
 
 spec fn agreed_rebate(contract: Contract, lost_cents: Int) -> Int {

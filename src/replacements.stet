@@ -7,6 +7,14 @@ import ./seasons { Acceptance, Place, Replacement, Substitute }
 pub data Offer { id: Text, airing: Airing, accepted: Acceptance }
 
 pub fn value_all(contract: Contract, local: zone.Zone, replacements: [Replacement]) -> List<Offer> {
+  claim if succeeds {
+    result.size == replacements.size and every at, offer in result {
+      offer.id == replacements[at].id
+        and offer.airing.category == replacements[at].category
+        and offer.accepted == replacements[at].accepted
+    }
+  }
+
   var offers = List<Offer>()
   for event in replacements {
     airing = contract.value(event.category, local.to_local(event.kickoff), event.is_exclusive)
@@ -28,6 +36,24 @@ pub fn Offer.may_fill(self, place: Place, contract: Contract) -> Bool {
     and contract.allows_replacement(place.promised.category, @airing.category)
 }
 
+pub spec fn uses_each_once(places: [Place]) -> Bool {
+  every i in 0..places.size {
+    every j in 0..places.size {
+      if i != j and places[i].fate is :replaced(one) and places[j].fate is :replaced(other) {
+        one.id != other.id
+      }
+    }
+  }
+}
+
+// The place is as it was, or has been filled by one of the offers that may fill it.
+pub spec fn comes_from(place: Place, before: Place, contract: Contract, offers: [Offer]) -> Bool {
+  :replaced(substitute) = place.fate else return place == before
+  place.id == before.id and before.fate is :lost and any offer in offers {
+    offer.id == substitute.id and offer.may_fill(before, contract)
+  }
+}
+
 // Puts each offer in the place chosen for it, and returns the ids of the offers that are left over.
 pub fn fill(
   edit places: List<Place>,
@@ -35,8 +61,21 @@ pub fn fill(
   offers: [Offer],
   chosen: [Int?],
 ) -> List<Text> {
+  proved require places.all(place => place.fate is not :replaced(_))
+  proved require every j in 0..offers.size {
+    every i in 0..j { offers[i].id != offers[j].id }
+  }
+
+  claim uses_each_once(places)
+  claim places.size == (old places).size
+    and every at, place in places { comes_from(place, (old places)[at], contract, offers) }
+
   var unused = List<Text>()
   for at, offer in offers {
+    invariant uses_each_once(places)
+    invariant places.size == (old places).size
+      and every i, place in places { comes_from(place, (old places)[i], contract, offers[..at]) }
+
     if chosen[at] is some(index) {
       if not offer.may_fill(places[index], contract) { panic("the search broke a rule") }
       places[index].fate = :replaced(Substitute { id: offer.id, airing: offer.airing })

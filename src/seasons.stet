@@ -65,6 +65,24 @@ pub fn Place.lost_points(self) -> Points {
   }
 }
 
+pub spec fn have_distinct_ids(schedule: [Promise], events: [Replacement]) -> Bool {
+  (every j in 0..schedule.size {
+    every i in 0..j { schedule[i].id != schedule[j].id }
+  })
+    and (every j in 0..events.size {
+      every i in 0..j { events[i].id != events[j].id }
+    })
+    and every promise in schedule {
+      every event in events { promise.id != event.id }
+    }
+}
+
+pub spec fn Promise.is_beyond_series_end(self, delivery: Delivery) -> Bool {
+  @if_series_reaches is some(condition)
+    and delivery.series_ended_after.get(condition.series) is some(last_game)
+    and last_game < condition.game
+}
+
 // Returns a place for each promise, in order, before any replacement is credited.
 pub fn find_places(
   contract: Contract,
@@ -72,6 +90,16 @@ pub fn find_places(
   schedule: [Promise],
   delivery: Delivery,
 ) -> List<Place> {
+  claim if succeeds { have_distinct_ids(schedule, delivery.replacements) }
+  claim if succeeds {
+    result.size == schedule.size and every at, place in result {
+      place.id == schedule[at].id
+        and place.promised.category == schedule[at].category
+        and place.fate is not :replaced(_)
+        and (place.fate is :not_needed) == schedule[at].is_beyond_series_end(delivery)
+    }
+  }
+
   check_names(schedule, delivery)
 
   var places = List<Place>()
