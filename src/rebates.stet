@@ -46,6 +46,10 @@ pub fn revalue(contract: Contract, schedule: [Promise], delivery: Delivery) -> S
     }
   }
 
+  claim if succeeds and delivery.is_as_promised(schedule) {
+    result.loss == 0 and not result.termination.may_terminate
+  }
+
   claim if succeeds { result.rebate <= result.loss <= contract.fee }
   claim if succeeds { result.losses.sum(part => part.units) == result.loss.units }
   claim if succeeds {

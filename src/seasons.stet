@@ -83,6 +83,18 @@ pub spec fn Promise.is_beyond_series_end(self, delivery: Delivery) -> Bool {
     and last_game < condition.game
 }
 
+// Every match that was needed was played, and none was moved or shared.
+pub spec fn Delivery.is_as_promised(self, schedule: [Promise]) -> Bool {
+  (every entry in @played { entry.kickoff is none and entry.is_exclusive is none })
+    and every promise in schedule {
+      promise.is_beyond_series_end(self) or any entry in @played { entry.id == promise.id }
+    }
+}
+
+pub spec fn Place.is_intact(self) -> Bool {
+  @fate is :not_needed | :to_come or (@fate is :delivered(airing) and airing == @promised)
+}
+
 // Returns a place for each promise, in order, before any replacement is credited.
 pub fn find_places(
   contract: Contract,
@@ -98,6 +110,10 @@ pub fn find_places(
         and place.fate is not :replaced(_)
         and (place.fate is :not_needed) == schedule[at].is_beyond_series_end(delivery)
     }
+  }
+
+  claim if succeeds and delivery.is_as_promised(schedule) {
+    every place in result { place.is_intact() }
   }
 
   check_names(schedule, delivery)

@@ -28,6 +28,7 @@ pub spec fn Verdict.follows(self, contract: Contract, loss: Money) -> Bool {
 // `loss` is before the tolerance, which only concerns the rebate.
 pub fn judge(contract: Contract, places: [Place], loss: Money) -> Verdict {
   claim result.follows(contract, loss)
+  claim if loss == 0 and every place in places { place.is_intact() } { not result.may_terminate }
 
   minimums = contract.minimums.map(minimum => tally(contract, minimum, places))
   loss_limit = contract.terminate_above_percent.map(percent => percent_of(contract.fee, percent))
@@ -37,6 +38,8 @@ pub fn judge(contract: Contract, places: [Place], loss: Money) -> Verdict {
 }
 
 pub fn tally(contract: Contract, minimum: Minimum, places: [Place]) -> Tally {
+  claim if every place in places { place.is_intact() } { result.counted >= result.required }
+
   // A series that ends early lowers a minimum only as far as it puts it out of reach.
   reachable =
     places.count(place => place.fate is not :not_needed and is_promised(contract, minimum, place))
