@@ -30,6 +30,7 @@ pub fn revalue(contract: Contract, schedule: [Promise], delivery: Delivery) -> S
     result.places.size == schedule.size and replacements.uses_each_once(result.places)
   }
 
+  // A replacement is credited only where it was agreed.
   claim if succeeds {
     every at, place in result.places {
       if place.fate is :replaced(substitute) {
@@ -40,12 +41,14 @@ pub fn revalue(contract: Contract, schedule: [Promise], delivery: Delivery) -> S
     }
   }
 
+  // A game that its series didn't need earns nothing.
   claim if succeeds {
     every at, promise in schedule {
       if promise.is_beyond_series_end(delivery) { result.losses[at] == 0 }
     }
   }
 
+  // A league that keeps its promises loses neither money nor the contract.
   claim if succeeds and delivery.is_as_promised(schedule) {
     result.loss == 0 and not result.termination.may_terminate
   }

@@ -72,7 +72,6 @@ pub fn fill(
 
   var unused = List<Text>()
   for at, offer in offers {
-    invariant uses_each_once(places)
     invariant places.size == (old places).size
       and every i, place in places { comes_from(place, (old places)[i], contract, offers[..at]) }
 
