@@ -1,5 +1,13 @@
 # Notes
 
+## Open questions for the owner
+The brief doesn't settle these. Each has the answer that the program gives today.
+- **Is a conditional game owed if its series is abandoned?** Yes, in full, if it's listed as canceled and its series has no end on record. One that's overdue with neither is refused. A contract can give such games a lighter category.
+- **Does a missed minimum cost money too?** No. It gives the right to terminate, with no notice or cure period. Losses earn a rebate whether or not the minimums are met.
+- **Does a final's equal earn full credit?** It earns its own weight, so a lighter equal leaves a loss. Another event of the final's own category is always an equal.
+- **Do announced dates count in mid-season?** Yes. A match or an accepted replacement with a kickoff after `as_of` is valued as announced, and counts toward the minimums. If it falls through, value the season again.
+- **Who chooses a replacement's place, if it was accepted for several?** The program does, in the league's favor: minimums first, and then the most credit.
+
 ## Rules that must always hold
 1. One delivered match fills at most one promised place.
 2. A replacement counts only where the service accepted it, and a final is replaced only by an event that the contract accepts as its equal.
@@ -8,3 +16,21 @@
 5. A loss within the tolerance earns no rebate. The rebate is never more than the loss, and the loss is never more than the fee.
 6. Every cent of the rebate reaches the service exactly once, and no installment goes below zero.
 7. The right to terminate arises when a minimum count is missed or the loss passes the agreed limit, and at no other time.
+
+## Other rules
+- A match that isn't listed as played is lost once its kickoff has come, or once it's listed as canceled.
+- A promised match that's put off beyond the last day is lost. A replacement that the service accepted may be on any day.
+- A match that's better than promised doesn't offset another. Within one match, a better hour does offset lost exclusivity.
+- A replacement only fills a lost place, and can't top up a downgraded match.
+- Equality runs one way and doesn't chain: only the categories in a final's own `equals` can replace it.
+- A slot includes its start and not its end. One that runs past midnight belongs to the day it opened, and one whose ends are the same lasts a whole day.
+- A minimum counts the promised places of its categories, if what fills each is of those categories or the place's equal, and meets its hours and exclusivity. So a derby in a regular match's place doesn't count as a derby.
+- A series that ends early lowers a minimum only as far as it puts it out of reach. Its unneeded games keep their share of the fee.
+- If the minimums can't all be met, replacements are placed for credit alone, and the tallies are those of that placing.
+- A loss has to pass the tolerance or the loss limit, and not just reach it. The limit applies to the loss before the tolerance.
+- The total loss, the tolerance and the limit are each rounded once, to the cent, with half a cent going up. Odd cents of a split go to the largest remainders, and then to the earliest listed.
+- Ids, and not the order of the input, settle a tie between placings.
+- An installment that's due on the day of the valuation, or earlier, is taken as paid.
+- If the service has already received more than the rebate now is, the statement shows what it has to pay back.
+- Unknown fields, unknown or repeated names, records that contradict each other, a schedule of no value and a minimum that the schedule itself doesn't meet are refused.
+- A weight is at most 100,000,000, and a schedule's add up to about 900,000,000 at most, so that the arithmetic stays exact.
