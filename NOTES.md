@@ -16,6 +16,7 @@ The brief doesn't settle these. Each has the answer that the program gives today
 5. A loss within the tolerance earns no rebate. The rebate is never more than the loss, and the loss is never more than the fee.
 6. Every cent of the rebate reaches the service exactly once, and no installment goes below zero.
 7. The right to terminate arises when a minimum count is missed or the loss passes the agreed limit, and at no other time.
+8. A search for the replacements' places that's cut short never decides the right to terminate, or whether a rebate is due. If either is in doubt, the season is refused.
 
 ## Other rules
 - A match that isn't listed as played is lost once its kickoff has come, or once it's listed as canceled.

@@ -1,7 +1,7 @@
 // Chooses a place for each replacement. Of the placings that meet every minimum, or of them all if
 // none does, it looks for the one that earns the most credit.
 import ./assignment
-import ./contracts { Contract, Minimum }
+import ./contracts { Contract, Minimum, Points }
 import ./problems { Problem }
 import ./replacements { Offer }
 import ./seasons { Place }
@@ -17,12 +17,13 @@ type Board { contract: read Contract, places: [Place], offers: [Offer], needs: L
 
 pub data Placing {
   places: List<Int?>,  // the position of each offer's place, or none if it gets none
-  is_optimal: Bool,    // false if the search stopped before it had ruled out a larger credit
+  // the most that the placings which the search didn't reach could add to the credit
+  headroom: Points,
 }
 
 // Meeting overlapping minimums is as hard as set cover, so a search could go on for years. This is
 // about how many pairs it may weigh once it has followed its first lead to the end.
-const default_effort = 1_000_000
+pub const default_effort = 1_000_000
 
 // The points of all the places have to add up to an Int. Fails if the effort runs out before it's
 // known whether the minimums can be met.
@@ -42,61 +43,68 @@ pub fn choose(
 
   board = Board { contract, places, offers, needs }
   pairs_per_step = offers.size * places.count(place => place.fate is :lost)
-  (found, is_optimal) = board.meet_needs(needs.size + 1 + effort / (pairs_per_step + 1))
-  if found is none and not is_optimal { fail Problem.replacements_too_entangled }
+  (found, unexplored) = board.meet_needs(needs.size + 1 + effort / (pairs_per_step + 1))
+  if found is none and not unexplored.is_empty() { fail Problem.replacements_too_entangled }
 
-  plan = found else board.best(Decisions {}, [])
+  plan = found else board.best(Branch {}, [])
   var chosen = List<Int?>.filled(offers.size, none)
   for pair in plan { chosen[pair.offer] = pair.place }
-  Placing { places: chosen, is_optimal }
+  credit = board.total_credit(plan)
+  ceiling = unexplored.map(branch => branch.ceiling).max() else credit
+  Placing { places: chosen, headroom: max(ceiling - credit, 0) }
 }
 
-// A branch of the search: the plans that have all of the reserved pairs and none of the banned
-// ones.
-data Decisions { reserved: List<Pair> = [], banned: List<Pair> = [] }
+// A part of the search: the plans that have all of the reserved pairs and none of the banned ones.
+data Branch {
+  reserved: List<Pair> = [],
+  banned: List<Pair> = [],
+  ceiling: Int = Int.max_value(),  // No plan here that meets every need earns more credit.
+}
 
 // Divides a branch by the first of these pairs that a plan lacks. The last part has them all.
-fn Decisions.split(self, pairs: [Pair]) -> List<Decisions> {
-  List.filled_by(pairs.size + 1, kept => Decisions {
+fn Branch.split(self, pairs: [Pair]) -> List<Branch> {
+  List.filled_by(pairs.size + 1, kept => Branch {
+    ..self,
     reserved: @reserved + pairs[..kept],
     banned: @banned + pairs[kept..].first_items(1),
   })
 }
 
-// Searches by branch and bound. Returns the best plan that it found to meet every need, and whether
-// it finished.
-fn Board.meet_needs(self, max_steps: Int) -> (List<Pair>?, Bool) {
-  var found: List<Pair>? = none, branches: List<Decisions> = [Decisions {}]
+// Searches by branch and bound. Returns the best plan that it found to meet every need, and the
+// branches that it had no steps left for.
+fn Board.meet_needs(self, max_steps: Int) -> (List<Pair>?, List<Branch>) {
+  var found: List<Pair>? = none, branches: List<Branch> = [Branch {}]
   for _ in 0..max_steps {
-    decisions = branches.pop() else break
-    richest = @best(decisions, [])
-    if found is some(plan) and @total_credit(richest) <= @total_credit(plan) { continue }
+    var branch = branches.pop() else break
+    richest = @best(branch, [])
+    branch.ceiling = @total_credit(richest)
+    if found is some(plan) and branch.ceiling <= @total_credit(plan) { continue }
 
     if @needs.all(need => @surplus(richest, need) >= 0) {
       found = richest
-    } else if @pairs_to_reserve(decisions, richest) is some(pairs) {
-      branches.append(decisions.split(pairs))
+    } else if @pairs_to_reserve(branch, richest) is some(pairs) {
+      branches.append(branch.split(pairs))
     }
   }
 
-  (found, branches.is_empty())
+  (found, branches)
 }
 
 // Gathers the needs that compete with one that the richest plan leaves unmet, and returns just
 // enough pairs to meet one of them. Returns none if they can't all be met.
-fn Board.pairs_to_reserve(self, decisions: Decisions, richest: [Pair]) -> List<Pair>? {
+fn Board.pairs_to_reserve(self, branch: Branch, richest: [Pair]) -> List<Pair>? {
   var plan = copy richest, rivals = List<Need>()
   loop {
     unmet = @needs.first_where(need => @surplus(plan, need) < 0 and not rivals.has(need)) else break
     rivals.push(unmet)
-    plan = try @best_if_enough(decisions, [unmet])
-    if rivals.size > 1 { plan = try @best_if_enough(decisions, rivals) }
+    plan = try @best_if_enough(branch, [unmet])
+    if rivals.size > 1 { plan = try @best_if_enough(branch, rivals) }
   }
 
   // The best pairs to try are those that help most, and give up least of their place's credit.
   var displaced = List.filled(@places.size, 0)
   for pair in richest { displaced[pair.place] = @credit(pair) }
-  already = decisions.reserved.size
+  already = branch.reserved.size
   plan[already..].sort_by(pair => displaced[pair.place] - @gain(pair, rivals))
 
   for end in already + 1..=plan.size {
@@ -107,15 +115,15 @@ fn Board.pairs_to_reserve(self, decisions: Decisions, richest: [Pair]) -> List<P
 }
 
 // Returns none if even the best plan for these needs is short of their combined shortfall.
-fn Board.best_if_enough(self, decisions: Decisions, needs: [Need]) -> List<Pair>? {
-  plan = @best(decisions, needs)
+fn Board.best_if_enough(self, branch: Branch, needs: [Need]) -> List<Pair>? {
+  plan = @best(branch, needs)
   if needs.sum(need => @surplus(plan, need)) >= 0 { plan } else { none }
 }
 
 // Returns the plan that counts most often toward the favored needs, and then earns the most credit.
 // It starts with the reserved pairs.
-fn Board.best(self, decisions: Decisions, favored: [Need]) -> List<Pair> {
-  var plan = decisions.reserved
+fn Board.best(self, branch: Branch, favored: [Need]) -> List<Pair> {
+  var plan = branch.reserved
 
   // Sorting by id keeps the order of the input from settling a tie.
   offers = positions(@offers.size)
@@ -127,20 +135,20 @@ fn Board.best(self, decisions: Decisions, favored: [Need]) -> List<Pair> {
 
   columns = assignment.best_pairs(offers.size, places.size, (row, column) => {
     pair = Pair { offer: offers[row], place: places[column] }
-    if @allows(pair, decisions) { @gain(pair, favored) } else { 0 }
+    if @allows(pair, branch) { @gain(pair, favored) } else { 0 }
   })
 
   // The solver pairs all that it can, even where nothing is gained.
   for row, column in columns {
     pair = Pair { offer: offers[row], place: places[column else continue] }
-    if @allows(pair, decisions) { plan.push(pair) }
+    if @allows(pair, branch) { plan.push(pair) }
   }
 
   plan
 }
 
-fn Board.allows(self, pair: Pair, decisions: Decisions) -> Bool {
-  @offers[pair.offer].may_fill(@places[pair.place], @contract) and not decisions.banned.has(pair)
+fn Board.allows(self, pair: Pair, branch: Branch) -> Bool {
+  @offers[pair.offer].may_fill(@places[pair.place], @contract) and not branch.banned.has(pair)
 }
 
 // Counting toward one need outweighs all the credit that a season can earn.

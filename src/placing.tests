@@ -11,16 +11,21 @@ fn all_lost(schedule: [Promise], minimums: [Minimum], offers: [Replacement]) -> 
 
 // Ten derbies are lost. Ten replacements are in prime time but shared, and are worth 50 each. Ten
 // more are exclusive but in the afternoon, and are worth 80 each.
-fn prime_or_exclusive(prime: Int, exclusive: Int) -> Statement {
+fn ten_derbies(contract: Contract, effort: Size) -> Statement {
   shared = List.filled_by(10, n => Replacement { ..offer("s{n}", "derby"), is_exclusive: false })
   early =
     List.filled_by(10, n => Replacement { ..offer("e{n}", "derby"), kickoff: may_day("15:00") })
+  schedule = List.filled_by(10, n => promise("d{n}", "derby"))
+  revalue(contract, schedule, Delivery { ..played([]), replacements: shared + early }, effort)
+}
+
+fn prime_or_exclusive(prime: Int, exclusive: Int, effort: Size = default_effort) -> Statement {
   minimums = [
     Minimum { name: "all", count: 8 },
     in_prime_time(prime, "derby"),
     Minimum { name: "exclusive", count: exclusive, exclusive_only: true },
   ]
-  all_lost(List.filled_by(10, n => promise("d{n}", "derby")), minimums, shared + early)
+  ten_derbies(Contract { ..samples.contract(), minimums }, effort)
 }
 
 test "the minimums get as many replacements as they need, and the rest earn the most credit" {
@@ -45,8 +50,37 @@ test "a minimum is met in the place where that costs the least credit" {
 }
 
 test "a statement says when the search was cut short" {
-  statement = prime_or_exclusive(5, 4)
-  expect not statement.is_placing_optimal and report.text(statement).contains("Too many placings")
+  statement = prime_or_exclusive(5, 4, effort: 0)
+  expect not statement.is_placing_optimal and statement.loss == 350 and statement.least_loss == 200
+  expect report.text(statement)
+    .contains("Too many placings to try them all: another may cut the loss, to 200.00 at best.\n")
+}
+
+// The first placing that the search finds loses 35% of the fee, and all it knows is that none loses
+// less than 20%.
+fn cut_short(contract: Contract) -> Statement {
+  ten_derbies(Contract { ..contract, minimums: [in_prime_time(5, "derby")] }, 0)
+}
+
+test "a search that's cut short gives a verdict only if no placing could change it" {
+  limited = Contract { ..samples.contract(), terminate_above_percent: 19.99 }
+  expect cut_short(limited).termination.may_terminate
+  expect not cut_short(Contract {
+    ..limited,
+    terminate_above_percent: 35,
+  }).termination.may_terminate
+
+  between = Contract { ..limited, terminate_above_percent: each(20, 34.99) }
+  expect cut_short(between) fails :loss_too_close_to_call
+}
+
+test "a search that's cut short gives a rebate only if every placing would" {
+  tolerant = Contract { ..samples.contract(), tolerance: :threshold(19.99) }
+  expect cut_short(tolerant).rebate == 350
+  expect cut_short(Contract { ..tolerant, tolerance: :threshold(35) }).rebate == 0
+
+  between = Contract { ..tolerant, tolerance: each(:threshold(20), :deductible(34.99)) }
+  expect cut_short(between) fails :loss_too_close_to_call
 }
 
 test "one replacement can't rescue two places' minimums" {

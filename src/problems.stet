@@ -16,6 +16,7 @@ pub type Problem =
   | worthless_schedule
   | weights_too_large
   | replacements_too_entangled
+  | loss_too_close_to_call
 
 pub Problem is Shown {
   fn text(self) -> Text {
@@ -36,6 +37,9 @@ pub Problem is Shown {
       :weights_too_large => "the schedule's weights are too large to add up: scale them all down"
       :replacements_too_entangled =>
         "there are too many ways to share the replacements among the minimums: say what each is for"
+      :loss_too_close_to_call =>
+        "there are too many ways to place the replacements to tell whether the loss passes the "
+          + "tolerance or the limit: say what each is for"
     }
   }
 }

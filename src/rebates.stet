@@ -16,14 +16,20 @@ pub data Statement {
   is_placing_optimal: Bool,  // If not, the replacements might earn more in other places.
   fee: Money,
   loss: Money,
+  least_loss: Money,  // No other placing could bring the loss below this.
   tolerance: Money,
   rebate: Money,  // for the whole season so far
   settlement: Settlement,
   termination: Verdict,
 }
 
-pub fn revalue(contract: Contract, schedule: [Promise], delivery: Delivery) -> Statement
-    fails Problem {
+// `effort` limits the search for the replacements' places, in about the number of pairs weighed.
+pub fn revalue(
+  contract: Contract,
+  schedule: [Promise],
+  delivery: Delivery,
+  effort: Size = placing.default_effort,
+) -> Statement fails Problem {
   // One delivered match fills at most one place.
   claim if succeeds { seasons.have_distinct_ids(schedule, delivery.replacements) }
   claim if succeeds {
@@ -66,6 +72,14 @@ pub fn revalue(contract: Contract, schedule: [Promise], delivery: Delivery) -> S
 
   claim if succeeds { result.termination.follows(contract, result.loss) }
 
+  // A search that's cut short decides neither the right to terminate nor whether a rebate is due.
+  claim if succeeds {
+    result.least_loss <= result.loss
+      and result.termination.follows(contract, result.least_loss)
+      and (result.rebate > 0) == (agreed_rebate(contract, result.least_loss.units) > 0)
+      and if result.is_placing_optimal { result.least_loss == result.loss }
+  }
+
   contract.validate()
   local = contract.load_zone()
   var places = seasons.find_places(contract, local, schedule, delivery)
@@ -73,22 +87,26 @@ pub fn revalue(contract: Contract, schedule: [Promise], delivery: Delivery) -> S
   whole = promised_points(places)
 
   offers = replacements.value_all(contract, local, delivery.replacements)
-  chosen = placing.choose(contract, places, offers)
+  chosen = placing.choose(contract, places, offers, effort)
   unused_replacements = replacements.fill(edit places, contract, offers, chosen.places)
 
   lost_points: List<Int> = places.map(place => Int(place.lost_points()))
 
   // The total is rounded once and then shared out, so that roundings can't pile up.
   loss = share_of(contract.fee, lost_points.sum(), whole)
+  least_loss = share_of(contract.fee, lost_points.sum() - chosen.headroom, whole)
+  if not have_same_outcome(contract, least_loss, loss) { fail Problem.loss_too_close_to_call }
+
   rebate = after_tolerance(loss, contract.fee, contract.tolerance)
   today = local.to_local(delivery.as_of).date
   Statement {
     places,
     losses: amounts.split(loss, lost_points),
     unused_replacements,
-    is_placing_optimal: chosen.is_optimal,
+    is_placing_optimal: chosen.headroom == 0,
     fee: contract.fee,
     loss,
+    least_loss,
     tolerance: percent_of(contract.fee, contract.tolerance.percent()),
     rebate,
     settlement: payments.settle(rebate, delivery.rebate_received, contract.installments, today),
@@ -106,6 +124,14 @@ fn promised_points(places: [Place]) -> Int {
 
   if total == 0 { fail Problem.worthless_schedule }
   total
+}
+
+// Whether two losses are on the same side of the tolerance, and of the limit.
+fn have_same_outcome(contract: Contract, one: Money, other: Money) -> Bool {
+  tolerated = percent_of(contract.fee, contract.tolerance.percent())
+  (one > tolerated) == (other > tolerated)
+    and termination.passes_loss_limit(contract, one)
+      == termination.passes_loss_limit(contract, other)
 }
 
 // The service accepted this event for this promise, and if that's a final, so does the contract.

@@ -30,8 +30,9 @@ fn matches(statement: Statement) -> Text {
   }
 
   if not statement.is_placing_optimal {
+    least = money(statement.least_loss)
     section.add(
-      "Too many placings to try them all: another may credit the replacements with more.\n"
+      "Too many placings to try them all: another may cut the loss, to {least} at best.\n"
     )
   }
 

@@ -32,9 +32,13 @@ pub fn judge(contract: Contract, places: [Place], loss: Money) -> Verdict {
 
   minimums = contract.minimums.map(minimum => tally(contract, minimum, places))
   loss_limit = contract.terminate_above_percent.map(percent => percent_of(contract.fee, percent))
-  is_over_loss_limit = loss_limit is some(limit) and loss > limit
+  is_over_loss_limit = passes_loss_limit(contract, loss)
   may_terminate = is_over_loss_limit or minimums.any(minimum => minimum.is_missed())
   Verdict { may_terminate, minimums, loss_limit, is_over_loss_limit }
+}
+
+pub fn passes_loss_limit(contract: Contract, loss: Money) -> Bool {
+  contract.terminate_above_percent is some(percent) and loss > percent_of(contract.fee, percent)
 }
 
 pub fn tally(contract: Contract, minimum: Minimum, places: [Place]) -> Tally {

@@ -1,0 +1,89 @@
+// Seasons of a real league's size, in which the minimums and the credit pull the replacements in
+// different directions. There are far too many placings for a model to try.
+import random
+import ./contracts { Contract, Minimum }
+import ./payments { Installment }
+import ./rebates { Statement, revalue }
+import ./samples { may_day, offer, played, promise }
+import ./seasons { Delivery, Promise, Replacement }
+
+data Season { contract: Contract, schedule: List<Promise>, delivery: Delivery }
+
+fn random_kickoff(edit rng: random.Rng) -> Moment {
+  may_day(["20:00", "20:00", "15:00", "15:00", "03:00"][rng.below(5)])
+}
+
+// The last `lost` of 380 matches are canceled, and half as many again are accepted for any place.
+fn shortened_season(seed: u64, lost: Size) -> Season {
+  var rng = random.new(seed)
+  schedule = List.filled_by(380, n => Promise {
+    ..promise("m{n}", if rng.below(8) == 0 { "derby" } else { "regular" }),
+    kickoff: random_kickoff(edit rng),
+    is_exclusive: rng.below(5) > 0,
+  })
+
+  replacements = List.filled_by(lost * 3 / 2, n => Replacement {
+    ..offer("x{n}", if rng.below(4) == 0 { "derby" } else { "regular" }),
+    kickoff: random_kickoff(edit rng),
+    is_exclusive: rng.below(2) == 0,
+  })
+
+  prime = schedule.filter(one => one.kickoff == may_day("20:00"))
+  var minimums: List<Minimum> = [
+    Minimum { name: "matches", count: schedule.size },
+    Minimum { name: "prime", count: prime.size, slots: ["prime"] },
+    Minimum {
+      name: "exclusive",
+      count: schedule.count(one => one.is_exclusive),
+      exclusive_only: true,
+    },
+    Minimum {
+      name: "derbies",
+      count: schedule.count(one => one.category == "derby"),
+      categories: ["derby"],
+    },
+    samples.in_prime_time(prime.count(one => one.category == "derby"), "derby"),
+  ]
+  for edit minimum in minimums { minimum.count = minimum.count * 98 / 100 }
+
+  installments: List<Installment> = [
+    Installment { due: samples.date("2027-07-01"), amount: 1_000_000_000 },
+  ]
+  Season {
+    contract: Contract { ..samples.contract(), fee: 1_000_000_000, installments, minimums },
+    schedule,
+    delivery: Delivery { ..played(schedule[..380 - lost].map(one => one.id[..])), replacements },
+  }
+}
+
+// The same season, with the replacements under each other's ids.
+fn Season.renamed(self, seed: u64) -> Season {
+  var rng = random.new(seed)
+  var ids = @delivery.replacements.map(event => event.id)
+  var renamed = copy self
+  rng.shuffle(edit ids)
+  for at, id in ids { renamed.delivery.replacements[at].id = id }
+  renamed
+}
+
+// Returns none if the search can't settle the season with this effort.
+fn Season.statement(self, effort: Size) -> Statement? {
+  revalue(@contract, @schedule, @delivery, effort) catch :loss_too_close_to_call { none }
+}
+
+// These three namings once gave losses of 10.4, 9.5 and 11.5 million, and so both verdicts.
+test "the replacements' ids don't decide the right to terminate" {
+  var season = shortened_season(302, 45)
+  season.contract.terminate_above_percent = 1
+  verdicts = [season, season.renamed(1), season.renamed(2)].map(
+    named => named.statement(1_000_000)?.termination.may_terminate
+  )
+  expect verdicts == [none, false, none]
+}
+
+test "the replacements' ids don't decide whether a rebate is due" {
+  var season = shortened_season(684, 30)
+  season.contract.tolerance = :threshold(0.01)
+  expect season.statement(1_000_000) is none
+  expect season.renamed(1).statement(1_000_000)?.rebate == 0
+}
