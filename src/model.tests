@@ -1,193 +1,226 @@
-// Compares `revalue` with a slow model that tries every placing. The model shares no logic with the
-// library, and has the terms of `samples.contract` written out again.
+// Compares `revalue` with a slow model that tries every placing. The model is written from
+// README.md and NOTES.md, and shares no logic with the library.
 import random
-import ./contracts { Contract, Minimum }
-import ./rebates { revalue }
-import ./samples { may_day }
-import ./seasons { Acceptance, Delivery, Played, Promise, Replacement, SeriesGame }
+import ./rebates { Statement, revalue }
+import ./worlds { Extra, Fixture, Game, Guarantee, World, minutes_per_day, some_of }
 
-table Class | weight: Int {
-  regular   | 1
-  derby     | 3
-  final     | 5
-  super_cup | 4
-  gala      | 9
+// What the service gets in each fixture's place.
+type Lineup = List<Game?>
+
+fn World.band_of(self, game: Game) -> Int? {
+  minute = @local_minute(game.start)
+  today = @day_of(game.start)
+  @bands.find_where(band => [today - 1, today].any(day => {
+    opens = day * minutes_per_day + band.from_hour * 60
+    band.days.has(day.floor_mod(7)) and opens <= minute < opens + band.hours * 60
+  }))
 }
 
-table Hour | at: Str | percent: Int {
-  prime    | "20:00" | 100
-  day      | "15:00" | 80
-  night    | "03:00" | 25
+fn World.worth(self, game: Game) -> Int {
+  for_hour = if @band_of(game) is some(band) { @bands[band].percent } else { @other_percent }
+  @classes[game.class].weight * for_hour * if game.is_exclusive { 10_000 } else { @shared_percent }
 }
 
-data Game { class: Class, hour: Hour, is_exclusive: Bool }
-data Fixture { id: Text, promised: Game, shown: Game?, is_excused: Bool }
-data Extra { id: Text, game: Game, accepted_for: List<Text> }
-data Guarantee { count: Size, class: Class?, in_prime: Bool, is_exclusive: Bool }
-
-data World {
-  fixtures: List<Fixture> = [],
-  extras: List<Extra> = [],
-  guarantees: List<Guarantee> = [],
+fn World.is_equal(self, promised: Game, shown: Game) -> Bool {
+  promised.class == shown.class or @classes[promised.class].equals.has(shown.class)
 }
 
-fn Game.worth(self) -> Int {
-  @class.weight * @hour.percent * if @is_exclusive { 2 } else { 1 }
-}
+fn World.lineup_before_extras(self) -> Lineup {
+  @fixtures.map(one => {
+    if one.played is some(game) {
+      return if @day_of(game.start) <= @last_day { game } else { none }
+    }
 
-fn is_equal(promised: Class, shown: Class) -> Bool {
-  promised == shown or (promised, shown) is (:final, :super_cup) | (:super_cup, :gala)
-}
-
-fn Guarantee.takes(self, promised: Game, shown: Game) -> Bool {
-  if @class is some(class) and (promised.class != class or not is_equal(class, shown.class)) {
-    return false
-  }
-
-  (shown.hour is :prime or not @in_prime) and (shown.is_exclusive or not @is_exclusive)
-}
-
-fn World.keeps_guarantees(self) -> Bool {
-  @guarantees.all(guarantee => {
-    kept = @fixtures.count(one => one.shown is some(game) and guarantee.takes(one.promised, game))
-    owed =
-      @fixtures.count(one => not one.is_excused and guarantee.takes(one.promised, one.promised))
-    kept >= guarantee.count or kept >= owed
+    if one.is_canceled or @is_excused(one) or one.promised.start <= @now {
+      none
+    } else {
+      one.promised
+    }
   })
 }
 
-fn World.lost_cents(self) -> Int {
-  whole = @fixtures.sum(one => one.promised.worth())
-  lost = @fixtures
-    .filter(one => not one.is_excused)
-    .sum(one => max(0, one.promised.worth() - (one.shown?.worth() else 0)))
-  (200_000 * lost + whole) / (2 * whole)
+fn World.may_place(self, extra: Extra, at: Int, lineup: Lineup) -> Bool {
+  one = @fixtures[at]
+  if lineup[at] is not none or @is_excused(one) or not extra.accepted_for.has(one.id) {
+    return false
+  }
+
+  @is_equal(one.promised, extra.game) or not @classes[one.promised.class].is_final
 }
 
-// Of every way to place the extras from `next` on, the best: whether it breaks a guarantee, and its
-// loss.
-fn World.best_outcome(self, next: Int) -> (Bool, Int) {
-  extra = @extras.get(next) else return (not @keeps_guarantees(), @lost_cents())
-  var best = @best_outcome(next + 1)
-  for at, one in @fixtures {
-    if one.shown is not none or one.is_excused or not extra.accepted_for.has(one.id) { continue }
-    if one.promised.class is :final | :super_cup
-        and not is_equal(one.promised.class, extra.game.class) {
-      continue
-    }
+fn World.takes(self, guarantee: Guarantee, promised: Game, shown: Game) -> Bool {
+  if guarantee.is_exclusive and not shown.is_exclusive { return false }
+  if guarantee.bands.size > 0 and not guarantee.bands.any(band => @band_of(shown) == band) {
+    return false
+  }
 
-    var placed = copy self
-    placed.fixtures[at].shown = extra.game
-    best = min(best, placed.best_outcome(next + 1))
+  if guarantee.classes.is_empty() { return true }
+
+  guarantee.classes.has(promised.class)
+    and (guarantee.classes.has(shown.class) or @is_equal(promised, shown))
+}
+
+fn World.kept(self, guarantee: Guarantee, lineup: Lineup) -> Int {
+  var kept = 0
+  for at, shown in lineup {
+    if shown is some(game) and @takes(guarantee, @fixtures[at].promised, game) { kept += 1 }
+  }
+
+  kept
+}
+
+fn World.owed(self, guarantee: Guarantee) -> Int {
+  possible =
+    @fixtures.count(one => not @is_excused(one) and @takes(guarantee, one.promised, one.promised))
+  min(guarantee.count, possible)
+}
+
+fn World.lost_worth(self, lineup: Lineup) -> List<Int> {
+  List.filled_by(lineup.size, at => {
+    if @is_excused(@fixtures[at]) { return 0 }
+    max(0, @worth(@fixtures[at].promised) - (lineup[at].map(game => @worth(game)) else 0))
+  })
+}
+
+// Whether a lineup breaks a guarantee, and how much worth it loses. The least is the best.
+fn World.score(self, lineup: Lineup) -> (Bool, Int) {
+  (@guarantees.any(one => @kept(one, lineup) < @owed(one)), @lost_worth(lineup).sum())
+}
+
+// The best score of every way to place the extras from `next` on.
+fn World.best_score(self, edit lineup: Lineup, next: Int) -> (Bool, Int) {
+  extra = @extras.get(next) else return @score(lineup)
+  var best = @best_score(edit lineup, next + 1)
+  for at in 0..lineup.size {
+    if not @may_place(extra, at, lineup) { continue }
+
+    lineup[at] = extra.game
+    best = min(best, @best_score(edit lineup, next + 1))
+    lineup[at] = none
   }
 
   best
 }
 
-fn random_game(edit rng: random.Rng) -> Game {
-  Game {
-    class: Class.all[rng.below(5)],
-    hour: Hour.all[rng.below(4) % 3],
-    is_exclusive: rng.below(3) > 0,
+fn World.whole_worth(self) -> Int { @fixtures.sum(one => @worth(one.promised)) }
+
+fn World.cents(self, part: Int, whole: Int) -> Int {
+  Int((2 * i128(@fee()) * part + whole) / (2 * i128(whole)))
+}
+
+fn World.rebate(self, loss: Int) -> Int {
+  tolerated = @cents(@tolerance, 10_000)
+  if loss <= tolerated { 0 } else if @is_threshold { loss } else { loss - tolerated }
+}
+
+fn World.is_over_limit(self, loss: Int) -> Bool {
+  @limit is some(limit) and loss > @cents(limit, 10_000)
+}
+
+// Rounds each share down, and hands the odd cents to the largest remainders, earliest first.
+fn shares(cents: Int, weights: [Int]) -> List<Int> {
+  whole = weights.sum()
+  if whole == 0 { return copy weights }
+
+  var parts = weights.map(weight => Int(i128(cents) * weight / whole))
+  by_remainder =
+    List.filled_by(weights.size, at => at).sorted_by(at => -(i128(cents) * weights[at] % whole))
+  for at in by_remainder[..cents - parts.sum()] { parts[at] += 1 }
+  parts
+}
+
+// Placings can tie, so this takes the statement's own, and checks that it's allowed.
+fn World.expect_lineup(self, statement: Statement) -> Lineup {
+  var lineup = @lineup_before_extras(), unused = copy @extras
+  for at, place in statement.places {
+    if place.fate is :replaced(substitute) {
+      extra =
+        unused.remove(unused.find_where(one => one.id == substitute.id) else panic("used twice"))
+      expect @may_place(extra, at, lineup)
+      lineup[at] = extra.game
+    }
+
+    expect (place.fate is :not_needed) == @is_excused(@fixtures[at])
+    expect (place.fate is :lost | :not_needed) == (lineup[at] is none)
+    expect (place.fate is :delivered(_))
+      == (@fixtures[at].played is some(game) and @day_of(game.start) <= @last_day)
+  }
+
+  expect statement.unused_replacements == unused.map(extra => extra.id)
+  lineup
+}
+
+fn World.expect_settlement(self, statement: Statement, rebate: Int) {
+  remaining = @bills.filter(bill => bill.day > @day_of(@now))
+  amounts = remaining.map(bill => bill.cents)
+  owed = max(rebate - @received, 0)
+  credits = shares(min(owed, amounts.sum()), amounts)
+
+  settlement = statement.settlement
+  expect settlement.installments.map(one => one.due)
+    == remaining.map(bill => worlds.on_day(bill.day))
+  expect settlement.installments.map(one => one.credit.units) == credits
+  expect settlement.installments.map(one => one.payable.units + one.credit.units) == amounts
+  expect settlement.refund.units == owed - credits.sum()
+  expect settlement.clawback.units == max(@received - rebate, 0)
+}
+
+// Checks every figure of a statement against the placing that it shows, and returns its score.
+fn World.expect_figures(self, statement: Statement) -> (Bool, Int) {
+  lineup = @expect_lineup(statement)
+  (is_broken, lost) = @score(lineup)
+  loss = @cents(lost, @whole_worth())
+  expect statement.loss.units == loss
+  expect statement.losses.map(part => part.units) == shares(loss, @lost_worth(lineup))
+  expect statement.fee.units == @fee() and statement.tolerance.units == @cents(@tolerance, 10_000)
+  expect statement.rebate.units == @rebate(loss)
+  @expect_settlement(statement, @rebate(loss))
+
+  verdict = statement.termination
+  expect verdict.minimums.map(one => (one.required, one.counted))
+    == @guarantees.map(one => (@owed(one), @kept(one, lineup)))
+  expect verdict.loss_limit?.units == @limit.map(limit => @cents(limit, 10_000))
+  expect verdict.is_over_loss_limit == @is_over_limit(loss)
+  expect verdict.may_terminate == (is_broken or @is_over_limit(loss))
+  (is_broken, lost)
+}
+
+fn World.random_guarantee(self, edit rng: random.Rng) -> Guarantee {
+  Guarantee {
+    count: 0,
+    classes: if rng.below(2) == 0 { some_of(edit rng, @classes.size, 60) } else { [] },
+    bands: some_of(edit rng, @bands.size, 40),
+    is_exclusive: rng.below(2) == 0,
   }
 }
 
-fn random_world(edit rng: random.Rng) -> World {
-  var world = World {}
-  for n in 0..=rng.below(6) {
-    promised = random_game(edit rng)
-    moved = Game { ..random_game(edit rng), class: promised.class }
-    fate = rng.below(7)
-    shown: Game? = if fate == 0 { promised } else if fate == 1 { moved } else { none }
-    world.fixtures.push(Fixture { id: "m{n}", promised, shown, is_excused: fate == 2 })
-  }
+fn World.scheduled(self, guarantee: Guarantee) -> Int {
+  @fixtures.count(one => @takes(guarantee, one.promised, one.promised))
+}
 
-  for n in 0..rng.below(6) {
-    accepted_for = world.fixtures.map(one => one.id).filter(_ => rng.below(4) > 0)
-    world.extras.push(Extra { id: "x{n}", game: random_game(edit rng), accepted_for })
-  }
+fn random_world(edit rng: random.Rng) -> World {
+  var world = worlds.random_season(edit rng)
+  if world.whole_worth() == 0 { return random_world(edit rng) }
 
   for _ in 0..rng.below(4) {
-    class: Class? = if rng.below(3) == 0 { world.fixtures[0].promised.class } else { none }
-    var guarantee = Guarantee {
-      count: 0,
-      class,
-      in_prime: rng.below(2) == 0,
-      is_exclusive: rng.below(2) == 0,
-    }
-
-    guarantee.count =
-      rng.below(1 + world.fixtures.count(one => guarantee.takes(one.promised, one.promised)))
-    world.guarantees.push(guarantee)
+    guarantee = world.random_guarantee(edit rng)
+    world.guarantees.push(Guarantee {
+      ..guarantee,
+      count: rng.below(1 + world.scheduled(guarantee)),
+    })
   }
 
   world
 }
 
-fn World.contract(self) -> Contract {
-  var contract = Contract { ..samples.contract(), terminate_above_percent: 60 }
-  for n, guarantee in @guarantees {
-    contract.minimums.push(Minimum {
-      name: "g{n}",
-      count: guarantee.count,
-      categories: if guarantee.class is some(class) { [class.name] } else { [] },
-      slots: if guarantee.in_prime { ["prime"] } else { [] },
-      exclusive_only: guarantee.is_exclusive,
-    })
-  }
-
-  contract
-}
-
-fn World.schedule(self) -> List<Promise> {
-  @fixtures.map(one => Promise {
-    id: one.id,
-    category: one.promised.class.name,
-    kickoff: may_day(one.promised.hour.at),
-    is_exclusive: one.promised.is_exclusive,
-    if_series_reaches: if one.is_excused { SeriesGame { series: "s", game: 5 } } else { none },
-  })
-}
-
-fn World.delivery(self) -> Delivery {
-  var delivery = samples.played([])
-  for one in @fixtures {
-    if one.is_excused { delivery.series_ended_after["s"] = 4 }
-    if one.shown is some(Game { hour, is_exclusive, .. }) {
-      delivery.played.push(Played { id: one.id, kickoff: may_day(hour.at), is_exclusive })
-    }
-  }
-
-  for extra in @extras {
-    Game { class, hour, is_exclusive } = extra.game
-    accepted: Acceptance = if extra.accepted_for.size == @fixtures.size {
-      :for_any
-    } else {
-      :for_one_of(extra.accepted_for)
-    }
-
-    delivery.replacements.push(Replacement {
-      id: extra.id,
-      category: class.name,
-      kickoff: may_day(hour.at),
-      is_exclusive,
-      accepted,
-    })
-  }
-
-  delivery
-}
-
-test "the rebate and the verdict match the model's" (seed: u64) {
+test "every figure of a statement matches the model's" (seed: u64) {
   var rng = random.new(seed)
   for _ in 0..20 {
     world = random_world(edit rng)
-    (breaks_guarantee, cents) = world.best_outcome(0)
+    var lineup = world.lineup_before_extras()
     statement = revalue(world.contract(), world.schedule(), world.delivery())
-    expect statement.is_placing_optimal and statement.loss.units == cents
-    expect statement.rebate.units == max(cents - 5_000, 0)
-    expect statement.settlement.refund.units == max(cents - 45_000, 0)
-    expect statement.termination.may_terminate == (breaks_guarantee or cents > 60_000)
+    expect world.expect_figures(statement) == world.best_score(edit lineup, 0)
+    expect statement.is_placing_optimal and statement.least_loss == statement.loss
   }
 }
 
