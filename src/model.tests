@@ -102,6 +102,11 @@ fn World.best_score(self, edit lineup: Lineup, next: Int) -> (Bool, Int) {
   best
 }
 
+fn World.best_possible(self) -> (Bool, Int) {
+  var lineup = @lineup_before_extras()
+  @best_score(edit lineup, 0)
+}
+
 fn World.whole_worth(self) -> Int { @fixtures.sum(one => @worth(one.promised)) }
 
 fn World.cents(self, part: Int, whole: Int) -> Int {
@@ -217,9 +222,8 @@ test "every figure of a statement matches the model's" (seed: u64) {
   var rng = random.new(seed)
   for _ in 0..20 {
     world = random_world(edit rng)
-    var lineup = world.lineup_before_extras()
     statement = revalue(world.contract(), world.schedule(), world.delivery())
-    expect world.expect_figures(statement) == world.best_score(edit lineup, 0)
+    expect world.expect_figures(statement) == world.best_possible()
     expect statement.is_placing_optimal and statement.least_loss == statement.loss
   }
 }
@@ -232,4 +236,73 @@ test "the order of the matches and replacements changes nothing" (seed: u64) {
   second = revalue(world.contract(), world.schedule(), world.delivery())
   expect first.places == second.places.sorted_by(place => place.id)
   expect first.settlement == second.settlement and first.termination == second.termination
+}
+
+// Draws a season in which the minimums cost credit, or are just out of reach. They ask for about
+// all that one arbitrary placing gives.
+fn contested_world(edit rng: random.Rng) -> World {
+  loop {
+    var world = worlds.canceled_season(edit rng)
+    richest = world.best_possible()
+    var lineup = world.lineup_before_extras()
+    for at in 0..lineup.size {
+      if world.may_place(world.extras[at], at, lineup) { lineup[at] = world.extras[at].game }
+    }
+
+    for _ in 0..6 {
+      guarantee = world.random_guarantee(edit rng)
+      count = world.kept(guarantee, lineup) + Int(rng.below(50) == 0)
+      world.guarantees.push(Guarantee {
+        ..guarantee,
+        count: min(count, world.scheduled(guarantee)),
+      })
+    }
+
+    if world.best_possible() != richest and world.whole_worth() > 0 { return world }
+  }
+}
+
+// Returns none if the search can't settle the season with this effort.
+fn World.statement(self, effort: Size) -> Statement? {
+  revalue(@contract(), @schedule(), @delivery(), effort) catch :loss_too_close_to_call
+      | :replacements_too_entangled {
+    none
+  }
+}
+
+test "however soon the search stops, its verdict is the model's and its range holds the loss" (
+  seed: u64,
+) {
+  var rng = random.new(seed), world = contested_world(edit rng)
+  (is_broken, lost) = world.best_possible()
+  loss = world.cents(lost, world.whole_worth())
+
+  // The best placing is only just inside these lines, or only just outside.
+  percent = 10_000 * i128(lost) / world.whole_worth()
+  near = Int(min(percent + rng.below(2), 10_000))
+  if rng.below(2) == 0 { world.limit = near } else { world.tolerance = near }
+
+  for effort in [0, 100, 300, 1_000] {
+    statement = world.statement(effort) else continue
+    expect world.expect_figures(statement).0 == is_broken
+    expect statement.least_loss.units <= loss <= statement.loss.units
+    expect statement.termination.may_terminate == (is_broken or world.is_over_limit(loss))
+    expect (statement.rebate > 0) == (world.rebate(loss) > 0)
+  }
+
+  finished = revalue(world.contract(), world.schedule(), world.delivery())
+  expect finished.is_placing_optimal and world.expect_figures(finished) == (is_broken, lost)
+}
+
+test "the contested seasons often do cut a search short" {
+  var rng = random.new(1), refused = 0, inexact = 0
+  for _ in 0..40 {
+    if contested_world(edit rng).statement(0) is some(statement) {
+      if not statement.is_placing_optimal { inexact += 1 }
+    } else {
+      refused += 1
+    }
+  }
+
+  expect refused >= 3 and inexact >= 20
 }

@@ -167,6 +167,27 @@ pub fn random_season(edit rng: random.Rng) -> World {
   world
 }
 
+// Four matches are canceled, and seven extras compete for them. Some have the largest weights.
+pub fn canceled_season(edit rng: random.Rng) -> World {
+  var world = random_terms(edit rng)
+  if rng.below(4) == 0 {
+    for edit class in world.classes { class.weight *= 10_000_000 }
+  }
+
+  world.fixtures = List.filled_by(4, n => Fixture {
+    id: "m{n}",
+    promised: Game { ..random_game(edit rng, world), is_exclusive: true },
+    played: none,
+    is_canceled: true,
+    condition: none,
+  })
+
+  accepted_for = world.fixtures.map(one => one.id)
+  world.extras =
+    List.filled_by(7, n => Extra { id: "x{n}", game: random_game(edit rng, world), accepted_for })
+  world
+}
+
 fn at_minute(minute: Int) -> Moment { samples.moment("2027-03-22T00:00:00Z") + 1m * minute }
 fn o_clock(hour: Int) -> time.TimeOfDay { samples.clock("{(hour % 24).zero_pad(2)}:00") }
 pub fn on_day(day: Int) -> time.Date { time.date(at_minute(day * minutes_per_day)) }
