@@ -97,6 +97,6 @@ pub fn Contract.accepts_as_equal(self, promised: Str, delivered: Str) -> Bool {
 }
 
 pub fn Contract.allows_replacement(self, promised: Str, delivered: Str) -> Bool {
-  is_final = @categories.get(promised) is some(terms) and terms.is_final
-  not is_final or @accepts_as_equal(promised, delivered)
+  @accepts_as_equal(promised, delivered)
+    or not (@categories.get(promised) is some(terms) and terms.is_final)
 }

@@ -3,6 +3,7 @@
 import random
 import ./contracts { Contract, Minimum }
 import ./payments { Installment }
+import ./placing { default_effort }
 import ./rebates { Statement, revalue }
 import ./samples { may_day, offer, played, promise }
 import ./seasons { Delivery, Promise, Replacement }
@@ -68,22 +69,48 @@ fn Season.renamed(self, seed: u64) -> Season {
 
 // Returns none if the search can't settle the season with this effort.
 fn Season.statement(self, effort: Size) -> Statement? {
-  revalue(@contract, @schedule, @delivery, effort) catch :loss_too_close_to_call { none }
+  revalue(@contract, @schedule, @delivery, effort) catch :loss_too_close_to_call
+      | :replacements_too_entangled {
+    none
+  }
 }
 
 // These three namings once gave losses of 10.4, 9.5 and 11.5 million, and so both verdicts.
 test "the replacements' ids don't decide the right to terminate" {
   var season = shortened_season(302, 45)
   season.contract.terminate_above_percent = 1
-  verdicts = [season, season.renamed(1), season.renamed(2)].map(
-    named => named.statement(1_000_000)?.termination.may_terminate
-  )
-  expect verdicts == [none, false, none]
+  named = each(season, season.renamed(1), season.renamed(2))
+  expect named.statement(default_effort)?.termination.may_terminate == false
+  expect named.statement(0) is none
 }
 
+// One of these namings once gave a rebate of 157,331.66.
 test "the replacements' ids don't decide whether a rebate is due" {
   var season = shortened_season(684, 30)
   season.contract.tolerance = :threshold(0.01)
-  expect season.statement(1_000_000) is none
-  expect season.renamed(1).statement(1_000_000)?.rebate == 0
+  expect each(season, season.renamed(1)).statement(default_effort)?.rebate == 0
+}
+
+// The losses are from a separate solver, which took each season as an integer program.
+test "seasons that are hard to search get their exact loss" {
+  (seed, cents) =
+    each((302, 947_119_179), (84, 1_604_071_875), (381, 352_681_852), (498, 59_781_796))
+  season = shortened_season(u64(seed), 45)
+  finished = season.statement(default_effort) else panic("refused")
+  expect finished.is_placing_optimal and finished.loss.units == cents
+
+  for effort in [0, 20_000, 200_000] {
+    hurried = season.statement(effort) else panic("refused")
+    expect hurried.least_loss.units <= cents <= hurried.loss.units
+  }
+}
+
+test "no naming or effort finds a loss below what another ruled out" (seed: u64) {
+  season = shortened_season(seed, 30)
+  statements =
+    [0, 10_000, 100_000].filter_map(effort => season.renamed(u64(effort)).statement(effort))
+  for one in statements {
+    expect statements.all(other => other.loss >= one.least_loss)
+    expect statements.all(other => other.termination.may_terminate == one.termination.may_terminate)
+  }
 }

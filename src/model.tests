@@ -1,6 +1,7 @@
 // Compares `revalue` with a slow model that tries every placing. The model is written from
 // README.md and NOTES.md, and shares no logic with the library.
 import random
+import ./placing { default_effort }
 import ./rebates { Statement, revalue }
 import ./worlds { Extra, Fixture, Game, Guarantee, World, minutes_per_day, some_of }
 
@@ -238,12 +239,22 @@ test "the order of the matches and replacements changes nothing" (seed: u64) {
   expect first.settlement == second.settlement and first.termination == second.termination
 }
 
-// Draws a season in which the minimums cost credit, or are just out of reach. They ask for about
-// all that one arbitrary placing gives.
+// Returns none if the search can't settle the season with this effort.
+fn World.statement(self, effort: Size) -> Statement? {
+  revalue(@contract(), @schedule(), @delivery(), effort) catch :loss_too_close_to_call
+      | :replacements_too_entangled {
+    none
+  }
+}
+
+// Draws a season whose minimums ask for about all that one arbitrary placing gives, and change the
+// loss or are out of reach. The library picks those out, since the model is too slow to.
 fn contested_world(edit rng: random.Rng) -> World {
   loop {
     var world = worlds.canceled_season(edit rng)
-    richest = world.best_possible()
+    if world.whole_worth() == 0 { continue }
+
+    unbound_loss = world.statement(0)?.loss
     var lineup = world.lineup_before_extras()
     for at in 0..lineup.size {
       if world.may_place(world.extras[at], at, lineup) { lineup[at] = world.extras[at].game }
@@ -258,51 +269,40 @@ fn contested_world(edit rng: random.Rng) -> World {
       })
     }
 
-    if world.best_possible() != richest and world.whole_worth() > 0 { return world }
+    hurried = world.statement(0) else return world
+    if hurried.loss != unbound_loss or hurried.termination.minimums.any(one => one.is_missed()) {
+      return world
+    }
   }
 }
 
-// Returns none if the search can't settle the season with this effort.
-fn World.statement(self, effort: Size) -> Statement? {
-  revalue(@contract(), @schedule(), @delivery(), effort) catch :loss_too_close_to_call
-      | :replacements_too_entangled {
-    none
-  }
+test "minimums that compete with the credit get the model's placing" (seed: u64) {
+  var rng = random.new(seed)
+  world = contested_world(edit rng)
+  statement = revalue(world.contract(), world.schedule(), world.delivery())
+  expect statement.is_placing_optimal and world.expect_figures(statement) == world.best_possible()
 }
 
-test "however soon the search stops, its verdict is the model's and its range holds the loss" (
+test "a search that's cut short gives the model's verdict, and a range around its loss" (
   seed: u64,
 ) {
   var rng = random.new(seed), world = contested_world(edit rng)
+  while world.statement(0)?.is_placing_optimal == true { world = contested_world(edit rng) }
+
   (is_broken, lost) = world.best_possible()
   loss = world.cents(lost, world.whole_worth())
 
-  // The best placing is only just inside these lines, or only just outside.
-  percent = 10_000 * i128(lost) / world.whole_worth()
-  near = Int(min(percent + rng.below(2), 10_000))
-  if rng.below(2) == 0 { world.limit = near } else { world.tolerance = near }
-
-  for effort in [0, 100, 300, 1_000] {
-    statement = world.statement(effort) else continue
-    expect world.expect_figures(statement).0 == is_broken
-    expect statement.least_loss.units <= loss <= statement.loss.units
-    expect statement.termination.may_terminate == (is_broken or world.is_over_limit(loss))
-    expect (statement.rebate > 0) == (world.rebate(loss) > 0)
-  }
-
-  finished = revalue(world.contract(), world.schedule(), world.delivery())
-  expect finished.is_placing_optimal and world.expect_figures(finished) == (is_broken, lost)
-}
-
-test "the contested seasons often do cut a search short" {
-  var rng = random.new(1), refused = 0, inexact = 0
-  for _ in 0..40 {
-    if contested_world(edit rng).statement(0) is some(statement) {
-      if not statement.is_placing_optimal { inexact += 1 }
-    } else {
-      refused += 1
+  // The best placing is only just inside one of these lines, or only just outside.
+  near = Int(min(10_000 * i128(lost) / world.whole_worth() + rng.below(2), 10_000))
+  for lines in [world, World { ..world, limit: near }, World { ..world, tolerance: near }] {
+    for effort in [0, 30, 100, 300, 1_000] {
+      statement = lines.statement(effort) else continue
+      expect lines.expect_figures(statement).0 == is_broken
+      expect statement.least_loss.units <= loss <= statement.loss.units
+      expect statement.termination.may_terminate == (is_broken or lines.is_over_limit(loss))
+      expect (statement.rebate > 0) == (lines.rebate(loss) > 0)
     }
-  }
 
-  expect refused >= 3 and inexact >= 20
+    expect lines.statement(default_effort)?.loss.units == loss
+  }
 }

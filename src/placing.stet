@@ -10,10 +10,20 @@ import ./termination
 // An offer and a place, by their positions.
 data Pair { offer: Int, place: Int }
 
-// A minimum that's missed unless `shortfall` replacements count toward it.
-data Need { minimum: Minimum, shortfall: Int }
+// This outweighs all the credit that a season can earn.
+const top_price: i128 = 1 << 63
 
-type Board { contract: read Contract, places: [Place], offers: [Offer], needs: List<Need> }
+// A minimum that's missed unless `shortfall` replacements count toward it. When the need is
+// favored, each that does gains `price`.
+data Need { minimum: Minimum, shortfall: Int, price: i128 = top_price }
+
+type Board {
+  contract: read Contract,
+  places: [Place],
+  offers: [Offer],
+  needs: List<Need>,
+  grain: Int,  // Every credit is a multiple of this.
+}
 
 pub data Placing {
   places: List<Int?>,  // the position of each offer's place, or none if it gets none
@@ -23,10 +33,13 @@ pub data Placing {
 
 // Meeting overlapping minimums is as hard as set cover, so a search could go on for years. This is
 // about how many pairs it may weigh once it has followed its first lead to the end.
-pub const default_effort = 1_000_000
+pub const default_effort = 50_000_000
 
-// The points of all the places have to add up to an Int. Fails if the effort runs out before it's
-// known whether the minimums can be met.
+// How many times a branch's prices are adjusted before it's split.
+const pricing_rounds = 25
+
+// The points of all the places have to add up to an Int above 0. Fails if the effort runs out
+// before it's known whether the minimums can be met.
 pub fn choose(
   contract: Contract,
   places: [Place],
@@ -41,7 +54,11 @@ pub fn choose(
     }
   }
 
-  board = Board { contract, places, offers, needs }
+  var grain = 0
+  for place in places { grain = grain.gcd(place.promised.points) }
+  for offer in offers { grain = grain.gcd(offer.airing.points) }
+
+  board = Board { contract, places, offers, needs, grain }
   pairs_per_step = offers.size * places.count(place => place.fate is :lost)
   (found, unexplored) = board.meet_needs(needs.size + 1 + effort / (pairs_per_step + 1))
   if found is none and not unexplored.is_empty() { fail Problem.replacements_too_entangled }
@@ -59,6 +76,7 @@ data Branch {
   reserved: List<Pair> = [],
   banned: List<Pair> = [],
   ceiling: Int = Int.max_value(),  // No plan here that meets every need earns more credit.
+  prices: List<i128> = [],         // one for each need
 }
 
 // Divides a branch by the first of these pairs that a plan lacks. The last part has them all.
@@ -70,24 +88,96 @@ fn Branch.split(self, pairs: [Pair]) -> List<Branch> {
   })
 }
 
+type Search {
+  steps_left: Int,
+  open: List<Branch> = [],
+  found: List<Pair>? = none,  // the best plan so far that meets every need
+  credit: Int = -1,           // what that plan earns
+}
+
+fn Search.next(edit self) -> Branch? {
+  if @steps_left > 0 { @open.pop() } else { none }
+}
+
+fn Search.can_improve_in(self, branch: Branch) -> Bool { branch.ceiling > @credit }
+
+// Takes a step: finds a branch's best plan for these needs, and keeps it if it's the best so far.
+fn Search.step(edit self, board: Board, branch: Branch, favored: [Need]) -> List<Pair> {
+  @steps_left -= 1
+  plan = board.best(branch, favored)
+  credit = board.total_credit(plan)
+  if credit > @credit and board.needs.all(need => board.surplus(plan, need) >= 0) {
+    @found = plan
+    @credit = credit
+  }
+
+  plan
+}
+
 // Searches by branch and bound. Returns the best plan that it found to meet every need, and the
 // branches that it had no steps left for.
 fn Board.meet_needs(self, max_steps: Int) -> (List<Pair>?, List<Branch>) {
-  var found: List<Pair>? = none, branches: List<Branch> = [Branch {}]
-  for _ in 0..max_steps {
-    var branch = branches.pop() else break
-    richest = @best(branch, [])
-    branch.ceiling = @total_credit(richest)
-    if found is some(plan) and branch.ceiling <= @total_credit(plan) { continue }
-
-    if @needs.all(need => @surplus(richest, need) >= 0) {
-      found = richest
-    } else if @pairs_to_reserve(branch, richest) is some(pairs) {
-      branches.append(branch.split(pairs))
-    }
+  var search = Search { steps_left: max_steps }
+  root = Branch { prices: List.filled(@needs.size, 0) }
+  richest = @explore(root, edit search)
+  while search.found is none {
+    _ = @explore(search.next() else return (none, search.open), edit search)
   }
 
-  (found, branches)
+  // Prices need a plan to aim at. Starting over with one lets every branch inherit the root's.
+  search.open = [root]
+  @reprice(edit search.open[0], richest, search.credit)
+  loop {
+    var branch = search.next() else return (search.found, search.open)
+    for _ in 0..pricing_rounds {
+      if search.steps_left == 0 or not search.can_improve_in(branch) { break }
+
+      plan = search.step(self, branch, @priced_needs(branch).filter(need => need.price > 0))
+      @reprice(edit branch, plan, search.credit)
+    }
+
+    if search.can_improve_in(branch) { _ = @explore(branch, edit search) }
+  }
+}
+
+// Returns a branch's richest plan, and splits the branch unless that plan settles it.
+fn Board.explore(self, take branch: Branch, edit search: Search) -> List<Pair> {
+  richest = search.step(self, branch, [])
+  branch.ceiling = min(branch.ceiling, @total_credit(richest))
+  if search.can_improve_in(branch) and @pairs_to_reserve(branch, richest) is some(pairs) {
+    search.open.append(branch.split(pairs))
+  }
+
+  richest
+}
+
+fn Board.priced_needs(self, branch: Branch) -> List<Need> {
+  List.filled_by(@needs.size, at => Need { ..@needs[at], price: branch.prices[at] })
+}
+
+// Lowers a branch's ceiling by Lagrangian relaxation. `plan` has to be its best at its prices.
+//
+// Suppose that a plan were paid a need's price for each pair by which it passes that need, and
+// charged it for each by which it falls short. One that meets every need is never charged, so its
+// credit is at most what `plan` gets in all. That holds for any prices that aren't negative.
+fn Board.reprice(self, edit branch: Branch, plan: [Pair], credit_to_beat: Int) {
+  needs = @priced_needs(branch)
+  paid = needs.sum(need => need.price * @surplus(plan, need)) + @total_credit(plan)
+  if paid < branch.ceiling { branch.ceiling = Int(max(paid, 0)) / @grain * @grain }
+
+  // Polyak's step moves the prices toward those that give the lowest ceiling.
+  slopes = needs.map(need => {
+    surplus = @surplus(plan, need)
+    if need.price > 0 { surplus } else { min(surplus, 0) }
+  })
+
+  steepness = slopes.sum(slope => slope * slope)
+  if steepness == 0 { return }
+
+  for at, slope in slopes {
+    price = branch.prices[at] - (paid - credit_to_beat) * slope / steepness
+    branch.prices[at] = min(max(price, 0), top_price)
+  }
 }
 
 // Gathers the needs that compete with one that the richest plan leaves unmet, and returns just
@@ -120,8 +210,8 @@ fn Board.best_if_enough(self, branch: Branch, needs: [Need]) -> List<Pair>? {
   if needs.sum(need => @surplus(plan, need)) >= 0 { plan } else { none }
 }
 
-// Returns the plan that counts most often toward the favored needs, and then earns the most credit.
-// It starts with the reserved pairs.
+// Returns the plan that gains the most, in credit and from the favored needs. It starts with the
+// reserved pairs.
 fn Board.best(self, branch: Branch, favored: [Need]) -> List<Pair> {
   var plan = branch.reserved
 
@@ -151,9 +241,8 @@ fn Board.allows(self, pair: Pair, branch: Branch) -> Bool {
   @offers[pair.offer].may_fill(@places[pair.place], @contract) and not branch.banned.has(pair)
 }
 
-// Counting toward one need outweighs all the credit that a season can earn.
 fn Board.gain(self, pair: Pair, favored: [Need]) -> i128 {
-  (i128(favored.count(need => @helps(pair, need))) << 63) + @credit(pair)
+  favored.sum(need => if @helps(pair, need) { need.price } else { 0 }) + @credit(pair)
 }
 
 fn Board.credit(self, pair: Pair) -> Int {

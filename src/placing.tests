@@ -19,19 +19,19 @@ fn ten_derbies(contract: Contract, effort: Size) -> Statement {
   revalue(contract, schedule, Delivery { ..played([]), replacements: shared + early }, effort)
 }
 
-fn prime_or_exclusive(prime: Int, exclusive: Int, effort: Size = default_effort) -> Statement {
+fn prime_or_exclusive(prime: Int, exclusive: Int) -> Statement {
   minimums = [
     Minimum { name: "all", count: 8 },
     in_prime_time(prime, "derby"),
     Minimum { name: "exclusive", count: exclusive, exclusive_only: true },
   ]
-  ten_derbies(Contract { ..samples.contract(), minimums }, effort)
+  ten_derbies(Contract { ..samples.contract(), minimums }, default_effort)
 }
 
 test "the minimums get as many replacements as they need, and the rest earn the most credit" {
   prime = each(0..=6)
   statement = prime_or_exclusive(prime, 4)
-  expect not statement.termination.may_terminate
+  expect statement.is_placing_optimal and not statement.termination.may_terminate
   expect statement.loss.units == 100 * (50 * prime + 20 * (10 - prime))
 }
 
@@ -49,17 +49,17 @@ test "a minimum is met in the place where that costs the least credit" {
   expect not statement.termination.may_terminate
 }
 
-test "a statement says when the search was cut short" {
-  statement = prime_or_exclusive(5, 4, effort: 0)
-  expect not statement.is_placing_optimal and statement.loss == 350 and statement.least_loss == 200
-  expect report.text(statement)
-    .contains("Too many placings to try them all: another may cut the loss, to 200.00 at best.\n")
-}
-
 // The first placing that the search finds loses 35% of the fee, and all it knows is that none loses
 // less than 20%.
 fn cut_short(contract: Contract) -> Statement {
   ten_derbies(Contract { ..contract, minimums: [in_prime_time(5, "derby")] }, 0)
+}
+
+test "a statement says when the search was cut short" {
+  statement = cut_short(samples.contract())
+  expect not statement.is_placing_optimal and statement.loss == 350 and statement.least_loss == 200
+  expect report.text(statement)
+    .contains("Too many placings to try them all: another may cut the loss, to 200.00 at best.\n")
 }
 
 test "a search that's cut short gives a verdict only if no placing could change it" {

@@ -34,3 +34,4 @@ END
 shared=$((matches / 10))
 tr -d , < statement | grep -x "Rebate  *$((50 * shared + 20 * (matches - shared))).00"
 grep -x 'Right to terminate: no' statement
+if grep 'Too many placings' statement; then exit 1; fi
