@@ -70,12 +70,19 @@ pub fn revalue(
       and result.settlement.received == delivery.rebate_received
   }
 
-  claim if succeeds { result.termination.follows(contract, result.loss) }
+  claim if succeeds {
+    result.termination.follows(contract, result.places, result.loss)
+  }
+
+  // Only a series that ended early lets the league off any part of a minimum.
+  claim if succeeds and delivery.series_ended_after.is_empty() {
+    every at, tally in result.termination.minimums { tally.required == contract.minimums[at].count }
+  }
 
   // A search that's cut short decides neither the right to terminate nor whether a rebate is due.
   claim if succeeds {
     result.least_loss <= result.loss
-      and result.termination.follows(contract, result.least_loss)
+      and result.termination.follows(contract, result.places, result.least_loss)
       and (result.rebate > 0) == (agreed_rebate(contract, result.least_loss.units) > 0)
       and if result.is_placing_optimal { result.least_loss == result.loss }
   }

@@ -53,6 +53,16 @@ pub type Fate =
 // A promised place in the schedule, and what became of it.
 pub data Place { id: Text, promised: Airing, fate: Fate }
 
+// What the service gets in this place, or is still due to get.
+pub spec fn Place.shown(self) -> Airing? {
+  match @fate {
+    :delivered(airing) => airing
+    :replaced(substitute) => substitute.airing
+    :to_come => @promised
+    :not_needed | :lost => none
+  }
+}
+
 pub fn Place.lost_points(self) -> Points {
   claim result <= @promised.points
 

@@ -16,18 +16,50 @@ pub data Verdict {
 
 pub fn Tally.is_missed(self) -> Bool { @counted < @required }
 
-// The right arises on the contract's two grounds and no other, and no minimum is skipped or raised.
-pub spec fn Verdict.follows(self, contract: Contract, loss: Money) -> Bool {
+// Whether the minimum is about this place's category, and `airing` meets its terms there.
+spec fn qualifies(contract: Contract, minimum: Minimum, place: Place, airing: Airing) -> Bool {
+  promised = place.promised.category
+  is_equal = contract.categories.get(promised) is some(terms) and terms.equals.has(airing.category)
+  (if minimum.exclusive_only { airing.is_exclusive })
+    and (if minimum.slots.size > 0 { airing.slot is some(name) and minimum.slots.has(name) })
+    and if minimum.categories.size > 0 {
+      minimum.categories.has(promised) and (minimum.categories.has(airing.category) or is_equal)
+    }
+}
+
+// How many places the service gets, or is still due to get, on the minimum's terms.
+pub spec fn kept_count(contract: Contract, minimum: Minimum, places: [Place]) -> Int {
+  places.count(
+    place => place.shown() is some(airing) and qualifies(contract, minimum, place, airing)
+  )
+}
+
+// How many it was promised on those terms, apart from games that their series didn't need.
+pub spec fn owed_count(contract: Contract, minimum: Minimum, places: [Place]) -> Int {
+  places.count(
+    place => place.fate is not :not_needed and qualifies(contract, minimum, place, place.promised)
+  )
+}
+
+pub spec fn Tally.is_right(self, contract: Contract, minimum: Minimum, places: [Place]) -> Bool {
+  @name == minimum.name
+    and @counted == kept_count(contract, minimum, places)
+    and @required == min(minimum.count, owed_count(contract, minimum, places))
+}
+
+// The right arises on the contract's two grounds and no other, and every tally is of these places.
+pub spec fn Verdict.follows(self, contract: Contract, places: [Place], loss: Money) -> Bool {
   is_over = contract.terminate_above_percent is some(percent)
     and loss.units > percent_in_cents(contract.fee, percent)
   @may_terminate == (is_over or any found in @minimums { found.counted < found.required })
+    and @is_over_loss_limit == is_over
     and @minimums.size == contract.minimums.size
-    and every at, found in @minimums { found.required <= contract.minimums[at].count }
+    and every at, found in @minimums { found.is_right(contract, contract.minimums[at], places) }
 }
 
 // `loss` is before the tolerance, which only concerns the rebate.
 pub fn judge(contract: Contract, places: [Place], loss: Money) -> Verdict {
-  claim result.follows(contract, loss)
+  claim result.follows(contract, places, loss)
   claim if loss == 0 and every place in places { place.is_intact() } { not result.may_terminate }
 
   minimums = contract.minimums.map(minimum => tally(contract, minimum, places))
@@ -42,6 +74,7 @@ pub fn passes_loss_limit(contract: Contract, loss: Money) -> Bool {
 }
 
 pub fn tally(contract: Contract, minimum: Minimum, places: [Place]) -> Tally {
+  claim result.is_right(contract, minimum, places)
   claim if every place in places { place.is_intact() } { result.counted >= result.required }
 
   // A series that ends early lowers a minimum only as far as it puts it out of reach.
@@ -53,6 +86,10 @@ pub fn tally(contract: Contract, minimum: Minimum, places: [Place]) -> Tally {
 
 // Without this check, `tally` would quietly lower a minimum that the schedule never met.
 pub fn check_minimums_are_scheduled(contract: Contract, places: [Place]) {
+  claim succeeds == every minimum in contract.minimums {
+    minimum.count <= places.count(place => qualifies(contract, minimum, place, place.promised))
+  }
+
   for minimum in contract.minimums {
     if places.count(place => is_promised(contract, minimum, place)) < minimum.count {
       fail Problem.minimum_not_scheduled(minimum.name)
