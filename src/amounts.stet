@@ -27,12 +27,23 @@ pub fn percent_of(amount: Money, percent: Percent) -> Money {
   share_of(amount, percent.units, 10_000)
 }
 
+// Whether a share is less than a cent away from exactly `part / whole` of so many cents.
+pub spec fn is_within_a_cent(share: Amount, cents: Int, part: Int, whole: Int) -> Bool {
+  -whole < share.units * whole - cents * part < whole
+}
+
 // Splits an amount in proportion to the weights, to the cent. Zero can be split even if there's no
 // weight to split it by.
 pub fn split(amount: Money, weights: [Int]) -> List<Amount> {
   claim result.size == weights.size and result.sum(share => share.units) == amount.units
   claim every at, weight in weights {
     if weight == 0 { result[at] == 0 }
+  }
+
+  claim if weights.sum() > 0 {
+    every at, share in result {
+      is_within_a_cent(share, amount.units, weights[at], weights.sum())
+    }
   }
 
   // Weights that are themselves cents, and cover the amount, each cover their own share.

@@ -1,6 +1,6 @@
 // The library's entry point: `revalue` turns a contract, a schedule and a delivery into a
 // statement.
-import ./amounts { Amount, Money, percent_in_cents, percent_of, share_of }
+import ./amounts { Amount, Money, is_within_a_cent, percent_in_cents, percent_of, share_of }
 import ./contracts { Contract, Tolerance }
 import ./payments { Settlement }
 import ./placing
@@ -57,6 +57,14 @@ pub fn revalue(
   // A league that keeps its promises loses neither money nor the contract.
   claim if succeeds and delivery.is_as_promised(schedule) {
     result.loss == 0 and not result.termination.may_terminate
+  }
+
+  // The loss is the fee's share of the worth that wasn't delivered, and each place has its part.
+  claim if succeeds { result.prices_shortfalls(contract.fee) }
+
+  // A season of which nothing was delivered, replaced or excused loses the whole fee.
+  claim if succeeds and every place in result.places { place.fate is :lost } {
+    result.loss == contract.fee
   }
 
   claim if succeeds { result.rebate <= result.loss <= contract.fee }
@@ -124,6 +132,10 @@ pub fn revalue(
 // Games that weren't needed stay in this total. Leaving them out would raise the price of every
 // other loss, and so earn a rebate by another route.
 fn promised_points(places: [Place]) -> Int {
+  claim if succeeds {
+    result == places.sum(place => place.promised.points) and result > 0
+  }
+
   var total = 0
   for place in places {
     total = total.checked_add(place.promised.points) else fail Problem.weights_too_large
@@ -146,6 +158,21 @@ spec fn is_agreed(event: Replacement, promise: Promise, contract: Contract) -> B
   (event.accepted is :for_any or (event.accepted is :for_one_of(ids) and ids.has(promise.id)))
     and if contract.categories.get(promise.category) is some(category) and category.is_final {
       event.category == promise.category or category.equals.has(event.category)
+    }
+}
+
+spec fn Statement.prices_shortfalls(self, fee: Money) -> Bool {
+  whole = @places.sum(place => place.promised.points)
+  lost = @places.sum(place => place.shortfall())
+  whole > 0
+    and @loss.units == (2 * fee.units * lost + whole) / (2 * whole)
+    and @losses.size == @places.size
+    and every at, part in @losses {
+      if lost == 0 {
+        part == 0
+      } else {
+        is_within_a_cent(part, @loss.units, @places[at].shortfall(), lost)
+      }
     }
 }
 

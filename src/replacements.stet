@@ -49,9 +49,12 @@ pub spec fn uses_each_once(places: [Place]) -> Bool {
 // The place is as it was, or has been filled by one of the offers that may fill it.
 pub spec fn comes_from(place: Place, before: Place, contract: Contract, offers: [Offer]) -> Bool {
   :replaced(substitute) = place.fate else return place == before
-  place.id == before.id and before.fate is :lost and any offer in offers {
-    offer.id == substitute.id and offer.may_fill(before, contract)
-  }
+  place.id == before.id
+    and place.promised == before.promised
+    and before.fate is :lost
+    and any offer in offers {
+      offer.id == substitute.id and offer.may_fill(before, contract)
+    }
 }
 
 // Puts each offer in the place chosen for it, and returns the ids of the offers that are left over.

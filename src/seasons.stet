@@ -63,8 +63,15 @@ pub spec fn Place.shown(self) -> Airing? {
   }
 }
 
+// How far what the service gets here falls short of what it's owed.
+pub spec fn Place.shortfall(self) -> Int {
+  owed = if @fate is :not_needed { 0 } else { @promised.points }
+  received = if @shown() is some(airing) { airing.points } else { 0 }
+  owed - min(received, owed)
+}
+
 pub fn Place.lost_points(self) -> Points {
-  claim result <= @promised.points
+  claim result == @shortfall() and result <= @promised.points
 
   match @fate {
     // A match that's worth more than was promised doesn't make up for another.
