@@ -81,7 +81,32 @@ pub fn Contract.load_zone(self) -> zone.Zone {
   tzdata.load(@time_zone) else fail Problem.unknown_time_zone(@time_zone)
 }
 
+// Whether this is what the contract makes of a match of that category, hour and exclusivity.
+pub spec fn Airing.describes(
+  self,
+  contract: Contract,
+  category: Str,
+  kickoff: zone.LocalTime,
+  is_exclusive: Bool,
+) -> Bool {
+  opaque
+
+  terms = contract.categories.get(category) else return false
+  weighted = terms.weight.units
+    * if is_exclusive { 10_000 } else { contract.non_exclusive_percent.units }
+  @category == category
+    and @is_exclusive == is_exclusive
+    and if contract.slots.find_where(slot => slot.is_open_at(kickoff)) is some(at) {
+      @slot == contract.slots[at].name and @points == weighted * contract.slots[at].percent.units
+    } else {
+      @slot is none and @points == weighted * contract.other_hours_percent.units
+    }
+}
+
 pub fn Contract.value(self, category: Str, kickoff: zone.LocalTime, is_exclusive: Bool) -> Airing {
+  claim succeeds == @categories.has(category)
+  claim if succeeds { result.describes(self, category, kickoff, is_exclusive) }
+
   terms = @categories.get(category) else fail Problem.unknown(:category, category)
   slot = @slots.first_where(band => band.covers(kickoff))
   for_hour: Percent = slot?.percent else @other_hours_percent

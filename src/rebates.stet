@@ -1,7 +1,8 @@
 // The library's entry point: `revalue` turns a contract, a schedule and a delivery into a
 // statement.
-import ./amounts { Amount, Money, is_within_a_cent, percent_in_cents, percent_of, share_of }
+import ./amounts { Amount, Money, percent_in_cents, percent_of }
 import ./contracts { Contract, Tolerance }
+import ./losses { Loss }
 import ./payments { Settlement }
 import ./placing
 import ./problems { Problem }
@@ -36,12 +37,21 @@ pub fn revalue(
     result.places.size == schedule.size and replacements.uses_each_once(result.places)
   }
 
-  // A replacement is credited only where it was agreed.
+  // Each place has the fate that the records give it, and the worth that the contract does.
+  claim if succeeds {
+    every at, place in result.places {
+      place.follows_records(contract, contract.load_zone(), schedule[at], delivery)
+    }
+  }
+
+  // A replacement is credited only where it was agreed, and at its own worth.
   claim if succeeds {
     every at, place in result.places {
       if place.fate is :replaced(substitute) {
         any event in delivery.replacements {
-          event.id == substitute.id and is_agreed(event, schedule[at], contract)
+          event.id == substitute.id
+            and is_agreed(event, schedule[at], contract)
+            and event.is_valued_as(substitute.airing, contract, contract.load_zone())
         }
       }
     }
@@ -60,7 +70,9 @@ pub fn revalue(
   }
 
   // The loss is the fee's share of the worth that wasn't delivered, and each place has its part.
-  claim if succeeds { result.prices_shortfalls(contract.fee) }
+  claim if succeeds {
+    losses.prices_shortfalls(contract.fee, result.places, result.loss, result.losses)
+  }
 
   // A season of which nothing was delivered, replaced or excused loses the whole fee.
   claim if succeeds and every place in result.places { place.fate is :lost } {
@@ -99,24 +111,29 @@ pub fn revalue(
   local = contract.load_zone()
   var places = seasons.find_places(contract, local, schedule, delivery)
   termination.check_minimums_are_scheduled(contract, places)
-  whole = promised_points(places)
+  _ = losses.promised_points(places)  // The search relies on this check.
 
+  spec unfilled = places
   offers = replacements.value_all(contract, local, delivery.replacements)
   chosen = placing.choose(contract, places, offers, effort)
   unused_replacements = replacements.fill(edit places, contract, offers, chosen.places)
+  prove if delivery.series_ended_after.is_empty() {
+    every minimum in contract.minimums {
+      minimum.count <= termination.owed_count(contract, minimum, places)
+    }
+  } by {
+    termination.minimums_stay_owed(contract, unfilled, places)
+  }
 
-  lost_points: List<Int> = places.map(place => Int(place.lost_points()))
-
-  // The total is rounded once and then shared out, so that roundings can't pile up.
-  loss = share_of(contract.fee, lost_points.sum(), whole)
-  least_loss = share_of(contract.fee, lost_points.sum() - chosen.headroom, whole)
+  Loss { total: loss, parts, least: least_loss } =
+    losses.price(contract.fee, places, chosen.headroom)
   if not have_same_outcome(contract, least_loss, loss) { fail Problem.loss_too_close_to_call }
 
   rebate = after_tolerance(loss, contract.fee, contract.tolerance)
   today = local.to_local(delivery.as_of).date
   Statement {
     places,
-    losses: amounts.split(loss, lost_points),
+    losses: parts,
     unused_replacements,
     is_placing_optimal: chosen.headroom == 0,
     fee: contract.fee,
@@ -127,22 +144,6 @@ pub fn revalue(
     settlement: payments.settle(rebate, delivery.rebate_received, contract.installments, today),
     termination: termination.judge(contract, places, loss),
   }
-}
-
-// Games that weren't needed stay in this total. Leaving them out would raise the price of every
-// other loss, and so earn a rebate by another route.
-fn promised_points(places: [Place]) -> Int {
-  claim if succeeds {
-    result == places.sum(place => place.promised.points) and result > 0
-  }
-
-  var total = 0
-  for place in places {
-    total = total.checked_add(place.promised.points) else fail Problem.weights_too_large
-  }
-
-  if total == 0 { fail Problem.worthless_schedule }
-  total
 }
 
 // Whether two losses are on the same side of the tolerance, and of the limit.
@@ -158,21 +159,6 @@ spec fn is_agreed(event: Replacement, promise: Promise, contract: Contract) -> B
   (event.accepted is :for_any or (event.accepted is :for_one_of(ids) and ids.has(promise.id)))
     and if contract.categories.get(promise.category) is some(category) and category.is_final {
       event.category == promise.category or category.equals.has(event.category)
-    }
-}
-
-spec fn Statement.prices_shortfalls(self, fee: Money) -> Bool {
-  whole = @places.sum(place => place.promised.points)
-  lost = @places.sum(place => place.shortfall())
-  whole > 0
-    and @loss.units == (2 * fee.units * lost + whole) / (2 * whole)
-    and @losses.size == @places.size
-    and every at, part in @losses {
-      if lost == 0 {
-        part == 0
-      } else {
-        is_within_a_cent(part, @loss.units, @places[at].shortfall(), lost)
-      }
     }
 }
 

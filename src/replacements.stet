@@ -10,7 +10,7 @@ pub fn value_all(contract: Contract, local: zone.Zone, replacements: [Replacemen
   claim if succeeds {
     result.size == replacements.size and every at, offer in result {
       offer.id == replacements[at].id
-        and offer.airing.category == replacements[at].category
+        and replacements[at].is_valued_as(offer.airing, contract, local)
         and offer.accepted == replacements[at].accepted
     }
   }
@@ -53,7 +53,9 @@ pub spec fn comes_from(place: Place, before: Place, contract: Contract, offers: 
     and place.promised == before.promised
     and before.fate is :lost
     and any offer in offers {
-      offer.id == substitute.id and offer.may_fill(before, contract)
+      offer.id == substitute.id
+        and offer.airing == substitute.airing
+        and offer.may_fill(before, contract)
     }
 }
 

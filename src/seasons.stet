@@ -32,6 +32,15 @@ pub data Replacement {
   accepted: Acceptance,
 }
 
+pub spec fn Replacement.is_valued_as(
+  self,
+  airing: Airing,
+  contract: Contract,
+  local: zone.Zone,
+) -> Bool {
+  airing.describes(contract, @category, local.to_local(@kickoff), @is_exclusive)
+}
+
 pub data Delivery is Json {
   as_of: Moment,
   played: List<Played>,
@@ -112,6 +121,50 @@ pub spec fn Place.is_intact(self) -> Bool {
   @fate is :not_needed | :to_come or (@fate is :delivered(airing) and airing == @promised)
 }
 
+// Whether this is the promise's place, with the fate and the worth that the records give it. A
+// place that they leave empty may have been filled since.
+pub spec fn Place.follows_records(
+  self,
+  contract: Contract,
+  local: zone.Zone,
+  promise: Promise,
+  delivery: Delivery,
+) -> Bool {
+  @id == promise.id
+    and @promised.describes(
+      contract,
+      promise.category,
+      local.to_local(promise.kickoff),
+      promise.is_exclusive,
+    )
+    and @fate.follows_records(contract, local, promise, delivery)
+}
+
+pub spec fn Fate.follows_records(
+  self,
+  contract: Contract,
+  local: zone.Zone,
+  promise: Promise,
+  delivery: Delivery,
+) -> Bool {
+  opaque
+
+  if delivery.played.first_where(entry => entry.id == promise.id) is some(entry) {
+    kickoff = local.to_local(entry.kickoff else promise.kickoff)
+    is_exclusive = entry.is_exclusive else promise.is_exclusive
+    if kickoff.date <= contract.last_day {
+      return self is :delivered(airing)
+        and airing.describes(contract, promise.category, kickoff, is_exclusive)
+    }
+  } else if promise.is_beyond_series_end(delivery) {
+    return self is :not_needed
+  } else if delivery.as_of < promise.kickoff and not delivery.canceled.has(promise.id) {
+    return self is :to_come
+  }
+
+  self is :lost | :replaced(_)
+}
+
 // Returns a place for each promise, in order, before any replacement is credited.
 pub fn find_places(
   contract: Contract,
@@ -126,6 +179,12 @@ pub fn find_places(
         and place.promised.category == schedule[at].category
         and place.fate is not :replaced(_)
         and (place.fate is :not_needed) == schedule[at].is_beyond_series_end(delivery)
+    }
+  }
+
+  claim if succeeds {
+    every at, place in result {
+      place.follows_records(contract, local, schedule[at], delivery)
     }
   }
 

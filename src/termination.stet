@@ -84,11 +84,25 @@ pub fn tally(contract: Contract, minimum: Minimum, places: [Place]) -> Tally {
   Tally { name: minimum.name, required: min(minimum.count, reachable), counted }
 }
 
-// Without this check, `tally` would quietly lower a minimum that the schedule never met.
-pub fn check_minimums_are_scheduled(contract: Contract, places: [Place]) {
-  claim succeeds == every minimum in contract.minimums {
+pub spec fn schedules_minimums(contract: Contract, places: [Place]) -> Bool {
+  every minimum in contract.minimums {
     minimum.count <= places.count(place => qualifies(contract, minimum, place, place.promised))
   }
+}
+
+// If every game is needed, filling places leaves each minimum owed in full.
+pub proof fn minimums_stay_owed(contract: Contract, before: [Place], after: [Place]) {
+  require schedules_minimums(contract, before), after.size == before.size
+  require every at, place in after {
+    place.promised == before[at].promised and place.fate is not :not_needed
+  }
+
+  claim every minimum in contract.minimums { minimum.count <= owed_count(contract, minimum, after) }
+}
+
+// Without this check, `tally` would quietly lower a minimum that the schedule never met.
+pub fn check_minimums_are_scheduled(contract: Contract, places: [Place]) {
+  claim succeeds == schedules_minimums(contract, places)
 
   for minimum in contract.minimums {
     if places.count(place => is_promised(contract, minimum, place)) < minimum.count {
