@@ -1,6 +1,6 @@
 // How a rebate reaches the service.
 import time
-import ./amounts { Amount, Money }
+import ./amounts { Amount, Money, is_within_a_cent }
 
 pub data Installment { due: time.Date, amount: Money }
 
@@ -24,6 +24,31 @@ pub spec fn Settlement.pays_exactly(self, rebate: Money) -> Bool {
     }
 }
 
+// The installments after today absorb all that they can of what's owed, each in proportion to its
+// amount. So there's cash only once they're all at zero, and money never goes both ways.
+pub spec fn Settlement.spreads(
+  self,
+  rebate: Money,
+  installments: [Installment],
+  today: time.Date,
+) -> Bool {
+  opaque
+
+  remaining = installments.filter(installment => installment.due > today)
+  billed = remaining.sum(installment => installment.amount.units)
+  owed = max(rebate.units - @received.units, 0)
+  @refund.units == max(owed - billed, 0)
+    and @clawback.units == max(@received.units - rebate.units, 0)
+    and @installments.size == remaining.size
+    and every at, reduced in @installments {
+      reduced.due == remaining[at].due
+        and reduced.amount == remaining[at].amount
+        and if billed > 0 {
+          is_within_a_cent(reduced.credit, min(owed, billed), reduced.amount.units, billed)
+        }
+    }
+}
+
 // Spreads what's still owed of a rebate over the installments that are due after today, in
 // proportion to their amounts.
 pub fn settle(
@@ -35,6 +60,12 @@ pub fn settle(
   claim result.pays_exactly(rebate) and result.received == received
   claim result.clawback.units == max(received.units - rebate.units, 0)
   claim every reduced in result.installments { reduced.due > today }
+  claim result.spreads(rebate, installments, today)
+
+  // The league never has to find cash while the service still has something to pay.
+  claim if result.refund > 0 {
+    every reduced in result.installments { reduced.payable == 0 }
+  }
 
   remaining = installments.filter(installment => installment.due > today)
   cents: List<Int> = remaining.map(installment => installment.amount.units)

@@ -91,6 +91,14 @@ pub fn revalue(
   }
 
   claim if succeeds {
+    result.settlement.spreads(
+      result.rebate,
+      contract.installments,
+      contract.load_zone().to_local(delivery.as_of).date,
+    )
+  }
+
+  claim if succeeds {
     result.termination.follows(contract, result.places, result.loss)
   }
 
