@@ -99,7 +99,7 @@ test "seasons that are hard to search get their exact loss" {
   finished = season.statement(default_effort) else panic("refused")
   expect finished.is_placing_optimal and finished.loss.units == cents
 
-  for effort in [0, 20_000, 200_000] {
+  for effort in [0, 100_000, 1_000_000] {
     hurried = season.statement(effort) else panic("refused")
     expect hurried.least_loss.units <= cents <= hurried.loss.units
   }
@@ -108,7 +108,7 @@ test "seasons that are hard to search get their exact loss" {
 test "no naming or effort finds a loss below what another ruled out" (seed: u64) {
   season = shortened_season(seed, 30)
   statements =
-    [0, 10_000, 100_000].filter_map(effort => season.renamed(u64(effort)).statement(effort))
+    [0, 30_000, 300_000].filter_map(effort => season.renamed(u64(effort)).statement(effort))
   for one in statements {
     expect statements.all(other => other.loss >= one.least_loss)
     expect statements.all(other => other.termination.may_terminate == one.termination.may_terminate)

@@ -295,7 +295,7 @@ test "a search that's cut short gives the model's verdict, and a range around it
   // The best placing is only just inside one of these lines, or only just outside.
   near = Int(min(10_000 * i128(lost) / world.whole_worth() + rng.below(2), 10_000))
   for lines in [world, World { ..world, limit: near }, World { ..world, tolerance: near }] {
-    for effort in [0, 30, 100, 300, 1_000] {
+    for effort in [0, 300, 600, 1_200, 5_000] {
       statement = lines.statement(effort) else continue
       expect lines.expect_figures(statement).0 == is_broken
       expect statement.least_loss.units <= loss <= statement.loss.units

@@ -32,8 +32,9 @@ pub data Placing {
 }
 
 // Meeting overlapping minimums is as hard as set cover, so a search could go on for years. This is
-// about how many pairs it may weigh once it has followed its first lead to the end.
-pub const default_effort = 50_000_000
+// about how many times it may weigh a pair, for its credit or for a need, which takes a few
+// seconds. It always follows its first lead to the end.
+pub const default_effort = 500_000_000
 
 // How many times a branch's prices are adjusted before it's split.
 const pricing_rounds = 25
@@ -59,8 +60,7 @@ pub fn choose(
   for offer in offers { grain = grain.gcd(offer.airing.points) }
 
   board = Board { contract, places, offers, needs, grain }
-  pairs_per_step = offers.size * places.count(place => place.fate is :lost)
-  (found, unexplored) = board.meet_needs(needs.size + 1 + effort / (pairs_per_step + 1))
+  (found, unexplored) = board.meet_needs(effort)
   if found is none and not unexplored.is_empty() { fail Problem.replacements_too_entangled }
 
   plan = found else board.best(Branch {}, [])
@@ -89,22 +89,31 @@ fn Branch.split(self, pairs: [Pair]) -> List<Branch> {
 }
 
 type Search {
-  steps_left: Int,
+  effort_left: Int,
+  free_branches: Int,  // how many more it may open whatever the effort
   open: List<Branch> = [],
   found: List<Pair>? = none,  // the best plan so far that meets every need
   credit: Int = -1,           // what that plan earns
 }
 
 fn Search.next(edit self) -> Branch? {
-  if @steps_left > 0 { @open.pop() } else { none }
+  @free_branches -= 1
+  if @free_branches >= 0 or @effort_left > 0 { @open.pop() } else { none }
 }
 
 fn Search.can_improve_in(self, branch: Branch) -> Bool { branch.ceiling > @credit }
 
-// Takes a step: finds a branch's best plan for these needs, and keeps it if it's the best so far.
-fn Search.step(edit self, board: Board, branch: Branch, favored: [Need]) -> List<Pair> {
-  @steps_left -= 1
+// Finds a branch's best plan for these needs, and pays for it and for its tallies.
+fn Search.solve(edit self, board: Board, branch: Branch, favored: [Need]) -> List<Pair> {
   plan = board.best(branch, favored)
+  pairs = board.offers.size * board.places.count(place => place.fate is :lost)
+  @effort_left -= pairs * (favored.size + 1) + plan.size * board.needs.size
+  plan
+}
+
+// The same, and keeps the plan if it's the best so far.
+fn Search.step(edit self, board: Board, branch: Branch, favored: [Need]) -> List<Pair> {
+  plan = @solve(board, branch, favored)
   credit = board.total_credit(plan)
   if credit > @credit and board.needs.all(need => board.surplus(plan, need) >= 0) {
     @found = plan
@@ -115,9 +124,9 @@ fn Search.step(edit self, board: Board, branch: Branch, favored: [Need]) -> List
 }
 
 // Searches by branch and bound. Returns the best plan that it found to meet every need, and the
-// branches that it had no steps left for.
-fn Board.meet_needs(self, max_steps: Int) -> (List<Pair>?, List<Branch>) {
-  var search = Search { steps_left: max_steps }
+// branches that it had no effort left for.
+fn Board.meet_needs(self, effort: Size) -> (List<Pair>?, List<Branch>) {
+  var search = Search { effort_left: effort, free_branches: @needs.size }
   root = Branch { prices: List.filled(@needs.size, 0) }
   richest = @explore(root, edit search)
   while search.found is none {
@@ -130,7 +139,7 @@ fn Board.meet_needs(self, max_steps: Int) -> (List<Pair>?, List<Branch>) {
   loop {
     var branch = search.next() else return (search.found, search.open)
     for _ in 0..pricing_rounds {
-      if search.steps_left == 0 or not search.can_improve_in(branch) { break }
+      if search.effort_left <= 0 or not search.can_improve_in(branch) { break }
 
       plan = search.step(self, branch, @priced_needs(branch).filter(need => need.price > 0))
       @reprice(edit branch, plan, search.credit)
@@ -144,7 +153,8 @@ fn Board.meet_needs(self, max_steps: Int) -> (List<Pair>?, List<Branch>) {
 fn Board.explore(self, take branch: Branch, edit search: Search) -> List<Pair> {
   richest = search.step(self, branch, [])
   branch.ceiling = min(branch.ceiling, @total_credit(richest))
-  if search.can_improve_in(branch) and @pairs_to_reserve(branch, richest) is some(pairs) {
+  if search.can_improve_in(branch)
+      and @pairs_to_reserve(branch, richest, edit search) is some(pairs) {
     search.open.append(branch.split(pairs))
   }
 
@@ -182,13 +192,18 @@ fn Board.reprice(self, edit branch: Branch, plan: [Pair], credit_to_beat: Int) {
 
 // Gathers the needs that compete with one that the richest plan leaves unmet, and returns just
 // enough pairs to meet one of them. Returns none if they can't all be met.
-fn Board.pairs_to_reserve(self, branch: Branch, richest: [Pair]) -> List<Pair>? {
+fn Board.pairs_to_reserve(
+  self,
+  branch: Branch,
+  richest: [Pair],
+  edit search: Search,
+) -> List<Pair>? {
   var plan = copy richest, rivals = List<Need>()
   loop {
     unmet = @needs.first_where(need => @surplus(plan, need) < 0 and not rivals.has(need)) else break
     rivals.push(unmet)
-    plan = try @best_if_enough(branch, [unmet])
-    if rivals.size > 1 { plan = try @best_if_enough(branch, rivals) }
+    plan = try @best_if_enough(branch, [unmet], edit search)
+    if rivals.size > 1 { plan = try @best_if_enough(branch, rivals, edit search) }
   }
 
   // The best pairs to try are those that help most, and give up least of their place's credit.
@@ -205,8 +220,8 @@ fn Board.pairs_to_reserve(self, branch: Branch, richest: [Pair]) -> List<Pair>? 
 }
 
 // Returns none if even the best plan for these needs is short of their combined shortfall.
-fn Board.best_if_enough(self, branch: Branch, needs: [Need]) -> List<Pair>? {
-  plan = @best(branch, needs)
+fn Board.best_if_enough(self, branch: Branch, needs: [Need], edit search: Search) -> List<Pair>? {
+  plan = search.solve(self, branch, needs)
   if needs.sum(need => @surplus(plan, need)) >= 0 { plan } else { none }
 }
 

@@ -131,6 +131,13 @@ test "a search that can't settle the minimums in time refuses the season" {
   expect covers(every_two(6), 6, 4, effort: 0) fails :replacements_too_entangled
 }
 
+// If the effort ignored how many minimums each pair is weighed for, this would run out of time.
+test "the effort limits the work, however many minimums there are" {
+  var rng = random.new(1)
+  groups = List<List<Int>>.filled_by(200, _ => List.filled_by(4, _ => rng.below(60)))
+  expect covers(groups, 60, 20, effort: 10_000_000) fails :replacements_too_entangled
+}
+
 test "overlapping minimums are met whenever any choice of events meets them" (seed: u64) {
   var rng = random.new(seed)
   groups = List<List<Int>>.filled_by(8, _ => [rng.below(6), rng.below(6)])

@@ -24,7 +24,7 @@ pub data Statement {
   termination: Verdict,
 }
 
-// `effort` limits the search for the replacements' places, in about the number of pairs weighed.
+// `effort` limits the search for the replacements' places. Its time is about in proportion.
 pub fn revalue(
   contract: Contract,
   schedule: [Promise],
