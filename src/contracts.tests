@@ -40,6 +40,14 @@ test "a name that's misspelled or repeated is refused" {
   expect contract.validate() fails :repeated(:slot, "prime")
 }
 
+test "a minimum that's listed twice is refused" {
+  twice = [samples.in_prime_time(1, "derby"), samples.in_prime_time(0, "derby")]
+  expect Contract { ..samples.contract(), minimums: twice }.validate() fails :repeated(
+    :minimum,
+    "derby",
+  )
+}
+
 test "the installments have to add up to the fee" {
   var contract = samples.contract()
   contract.installments[0].amount = each(599.99, 600.01, 92_233_720_368_547_758.07)

@@ -39,6 +39,32 @@ test "the statement shows what's to come, a refund and a clawback" with scenario
   })
 }
 
+test "a loss over the limit is given as the ground to terminate" with scenarios {
+  with_example(() => {
+    write_file(
+      "c",
+      contract.replace(`"terminate_above_percent": 30`, `"terminate_above_percent": 1`),
+    )
+    at_dawn = delivery
+      .replace("2027-01-09T20", "2027-01-09T05")
+      .replace(`, "kickoff": "2027-03-07T12:30:00Z"`, "")
+    printed = run_on(at_dawn).stdout
+    expect printed.contains("by cup-tie: regular, other hours")
+    expect printed.contains("Right to terminate: yes\n") and not printed.contains("missed")
+    expect printed.ends_with("- the loss is over the limit of 120,000.00\n")
+  })
+}
+
+test "a name can't add a line to the statement" with scenarios {
+  with_example(() => {
+    name = each("cup-tie", "all-stars", "prime-time final")
+    forged = `x\nRight to terminate: no`
+    write_file("c", contract.replace(name, forged))
+    printed = run_on(delivery.replace(name, forged)).stdout
+    expect printed.lines().size == statement.lines().size
+  })
+}
+
 test "files that contradict each other exit with 1" with scenarios {
   with_example(() => {
     expect run_on(delivery.replace("round-1", "round-9"))

@@ -33,6 +33,16 @@ test "a replacement earns nothing where it wasn't accepted" {
   expect statement.loss == 300 and statement.unused_replacements == ["x"]
 }
 
+// The search never proposes these, so only this test reaches the check that guards against it.
+test "the check on a placing turns down a replacement that wasn't accepted, or a place that's taken" {
+  contract = samples.contract()
+  local = contract.load_zone()
+  places = seasons.find_places(contract, local, schedule(), played(["r1"]))
+  offers = value_all(contract, local, [offer("x", "derby"), offer("y", "derby", :no)])
+  expect places.map(place => offers[0].may_fill(place, contract)) == [false, true, true, false]
+  expect not places.any(place => offers[1].may_fill(place, contract))
+}
+
 test "a final takes only an equal, even if the service accepted something else" {
   others = ["r1", "r2", "d"]
   expect with_offers(others, [offer("x", "gala", :for_one_of(["f"]))]).loss == 500
