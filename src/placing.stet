@@ -13,9 +13,12 @@ data Pair { offer: Int, place: Int }
 // This outweighs all the credit that a season can earn.
 const top_price: i128 = 1 << 63
 
+// A negative price would let the search rule out the best plan.
+type Price = i128 where 0 <= it <= top_price
+
 // A minimum that's missed unless `shortfall` replacements count toward it. When the need is
 // favored, each that does gains `price`.
-data Need { minimum: Minimum, shortfall: Int, price: i128 = top_price }
+data Need { minimum: Minimum, shortfall: Int, price: Price = top_price }
 
 type Board {
   contract: read Contract,
@@ -55,11 +58,7 @@ pub fn choose(
     }
   }
 
-  var grain = 0
-  for place in places { grain = grain.gcd(place.promised.points) }
-  for offer in offers { grain = grain.gcd(offer.airing.points) }
-
-  board = Board { contract, places, offers, needs, grain }
+  board = Board { contract, places, offers, needs, grain: common_grain(places, offers) }
   (found, unexplored) = board.meet_needs(effort)
   if found is none and not unexplored.is_empty() { fail Problem.replacements_too_entangled }
 
@@ -71,12 +70,49 @@ pub fn choose(
   Placing { places: chosen, headroom: max(ceiling - credit, 0) }
 }
 
+spec fn divides(divisor: Int, n: Int) -> Bool { n == 0 or (divisor > 0 and n % divisor == 0) }
+
+proof fn divides_onward(a: Int, b: Int, n: Int) {
+  require a >= 0, b >= 0, n >= 0, divides(a, b), divides(b, n)
+  claim divides(a, n)
+
+  if n > 0 { division_is_unique(n, a, (n / b) * (b / a), 0) }
+}
+
+// Ceilings are rounded down to a multiple of this, which is only safe if every credit is one.
+fn common_grain(places: [Place], offers: [Offer]) -> Int {
+  claim every place in places { divides(result, place.promised.points) }
+  claim every offer in offers { divides(result, offer.airing.points) }
+
+  common_divisor(
+    places.map(place => place.promised.points) + offers.map(offer => offer.airing.points)
+  )
+}
+
+fn common_divisor(values: [Points]) -> Points {
+  claim every value in values { divides(result, value) }
+
+  var divisor: Points = 0
+  for at, value in values {
+    invariant every earlier in values[..at] { divides(divisor, earlier) }
+
+    next = divisor.gcd(value)
+    prove every earlier in values[..at] { divides(next, earlier) } by {
+      divides_onward(next, divisor, earlier)
+    }
+
+    divisor = next
+  }
+
+  divisor
+}
+
 // A part of the search: the plans that have all of the reserved pairs and none of the banned ones.
 data Branch {
   reserved: List<Pair> = [],
   banned: List<Pair> = [],
   ceiling: Int = Int.max_value(),  // No plan here that meets every need earns more credit.
-  prices: List<i128> = [],         // one for each need
+  prices: List<Price> = [],        // one for each need
 }
 
 // Divides a branch by the first of these pairs that a plan lacks. The last part has them all.
