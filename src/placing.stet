@@ -72,13 +72,6 @@ pub fn choose(
 
 spec fn divides(divisor: Int, n: Int) -> Bool { n == 0 or (divisor > 0 and n % divisor == 0) }
 
-proof fn divides_onward(a: Int, b: Int, n: Int) {
-  require a >= 0, b >= 0, n >= 0, divides(a, b), divides(b, n)
-  claim divides(a, n)
-
-  if n > 0 { division_is_unique(n, a, (n / b) * (b / a), 0) }
-}
-
 // Ceilings are rounded down to a multiple of this, which is only safe if every credit is one.
 fn common_grain(places: [Place], offers: [Offer]) -> Int {
   claim every place in places { divides(result, place.promised.points) }
@@ -93,17 +86,7 @@ fn common_divisor(values: [Points]) -> Points {
   claim every value in values { divides(result, value) }
 
   var divisor: Points = 0
-  for at, value in values {
-    invariant every earlier in values[..at] { divides(divisor, earlier) }
-
-    next = divisor.gcd(value)
-    prove every earlier in values[..at] { divides(next, earlier) } by {
-      divides_onward(next, divisor, earlier)
-    }
-
-    divisor = next
-  }
-
+  for value in values { divisor = divisor.gcd(value) }
   divisor
 }
 
