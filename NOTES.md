@@ -7,6 +7,7 @@ The brief doesn't settle these. Each has the answer that the program gives today
 - **Does a final's equal earn full credit?** It earns its own weight, so a lighter equal leaves a loss. Another event of the final's own category is always an equal.
 - **Do announced dates count in mid-season?** Yes. A match or an accepted replacement with a kickoff after `as_of` is valued as announced, and counts toward the minimums. If it falls through, value the season again.
 - **Who chooses a replacement's place, if it was accepted for several?** The program does, in the league's favor: minimums first, and then the most credit.
+- **May a rebate be given before the best placing is known?** Yes, if some rebate is due under any placing and the right to terminate isn't in doubt. It's that of the best placing found, so it may be too high, and the statement says how low the loss could be.
 
 ## Rules that must always hold
 1. One delivered match fills at most one promised place.
@@ -14,9 +15,10 @@ The brief doesn't settle these. Each has the answer that the program gives today
 3. A game that wasn't needed, because its series ended early, earns no rebate.
 4. A season that's delivered as promised earns no rebate and no right to terminate.
 5. A loss within the tolerance earns no rebate. The rebate is never more than the loss, and the loss is never more than the fee.
-6. Every cent of the rebate reaches the service exactly once, and no installment goes below zero.
+6. Every cent of the rebate reaches the service exactly once, and no installment goes below zero. The remaining installments share it in proportion, and only what they can't absorb is refunded.
 7. The right to terminate arises when a minimum count is missed or the loss passes the agreed limit, and at no other time.
 8. A search for the replacements' places that's cut short never decides the right to terminate, or whether a rebate is due. If either is in doubt, the season is refused.
+9. The loss is the fee's share of the worth that wasn't delivered. No replacement is credited beyond its own worth, or its place's.
 
 ## Other rules
 - A match that isn't listed as played is lost once its kickoff has come, or once it's listed as canceled.

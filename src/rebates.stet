@@ -17,7 +17,7 @@ pub data Statement {
   is_placing_optimal: Bool,  // If not, the replacements might earn more in other places.
   fee: Money,
   loss: Money,
-  least_loss: Money,  // No other placing could bring the loss below this.
+  least_loss: Money,  // No other placing that meets the minimums loses less.
   tolerance: Money,
   rebate: Money,  // for the whole season so far
   settlement: Settlement,
