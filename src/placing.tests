@@ -150,3 +150,19 @@ test "overlapping minimums are met whenever any choice of events meets them" (se
 
   expect covers(groups, 6, 3) == is_possible
 }
+
+// Either place can take either of the two replacements that the minimums need.
+test "the order of the minimums doesn't settle a tie" {
+  schedule = [promise("r1", "regular"), promise("r2", "regular")]
+  early = Replacement { ..offer("b", "derby"), kickoff: may_day("15:00") }
+  offers = [
+    Replacement { ..early, id: "a", is_exclusive: false },
+    early,
+    offer("c", "regular"),
+    Replacement { ..offer("d", "derby"), is_exclusive: false },
+  ]
+  prime = Minimum { name: "prime", count: 1, slots: ["prime"] }
+  exclusive = Minimum { name: "exclusive", count: 2, exclusive_only: true }
+  expect all_lost(schedule, [prime, exclusive], offers).places
+    == all_lost(schedule, [exclusive, prime], offers).places
+}
