@@ -1,8 +1,13 @@
 // Compares `revalue` with a slow model that tries every placing. The model is written from
 // README.md and NOTES.md, and shares no logic with the library.
 import random
+import ./amounts { Money }
+import ./contracts { Contract }
+import ./payments { Settlement }
 import ./placing { default_effort }
 import ./rebates { Statement, revalue }
+import ./seasons { Delivery, Place, Promise }
+import ./termination { Verdict }
 import ./worlds { Extra, Fixture, Game, Guarantee, World, minutes_per_day, some_of }
 
 // What the service gets in each fixture's place.
@@ -304,5 +309,56 @@ test "a search that's cut short gives the model's verdict, and a range around it
     }
 
     expect lines.statement(default_effort)?.loss.units == loss
+  }
+}
+
+// The same season, with every list in another order. The slots and the installments stay as they
+// are, since their order has a meaning.
+fn World.shuffled(self, edit rng: random.Rng) -> (Contract, List<Promise>, Delivery) {
+  var world = copy self
+  rng.shuffle(edit world.fixtures)
+  rng.shuffle(edit world.extras)
+  for edit extra in world.extras { rng.shuffle(edit extra.accepted_for) }
+  for edit class in world.classes { rng.shuffle(edit class.equals) }
+  for edit band in world.bands { rng.shuffle(edit band.days) }
+  for edit guarantee in world.guarantees {
+    rng.shuffle(edit guarantee.classes)
+    rng.shuffle(edit guarantee.bands)
+  }
+
+  var contract = world.contract(), categories = contract.categories.entry_list()
+  rng.shuffle(edit contract.minimums)
+  rng.shuffle(edit categories)
+  contract.categories = Map.of(categories, entry => (entry.key, entry.value))
+  (contract, world.schedule(), world.delivery())
+}
+
+// What a statement decides, in an order that owes nothing to the input's.
+data Outcome { places: List<Place>, least_loss: Money, settlement: Settlement, verdict: Verdict }
+
+// Returns none if the search can't settle the season with this effort.
+fn outcome(contract: Contract, schedule: [Promise], delivery: Delivery, effort: Size) -> Outcome? {
+  statement = revalue(contract, schedule, delivery, effort) catch :loss_too_close_to_call
+      | :replacements_too_entangled {
+    return none
+  }
+
+  var verdict = statement.termination
+  verdict.minimums.sort_by(tally => tally.name)
+  Outcome {
+    places: statement.places.sorted_by(place => place.id),
+    least_loss: statement.least_loss,
+    settlement: statement.settlement,
+    verdict,
+  }
+}
+
+test "the order of the input changes nothing, however early the search stops" (seed: u64) {
+  var rng = random.new(seed)
+  world = contested_world(edit rng)
+  (contract, schedule, delivery) = world.shuffled(edit rng)
+  for effort in [0, 300, 1_200, default_effort] {
+    expect outcome(contract, schedule, delivery, effort)
+      == outcome(world.contract(), world.schedule(), world.delivery(), effort)
   }
 }
