@@ -50,8 +50,9 @@ pub fn choose(
   offers: [Offer],
   effort: Size = default_effort,
 ) -> Placing {
+  // The search takes the needs in turn, so their order mustn't be the input's.
   var needs = List<Need>()
-  for minimum in contract.minimums {
+  for minimum in contract.minimums.sorted_by(one => one.name) {
     tally = termination.tally(contract, minimum, places)
     if tally.is_missed() {
       needs.push(Need { minimum, shortfall: tally.required - tally.counted })
