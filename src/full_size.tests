@@ -114,3 +114,9 @@ test "no naming or effort finds a loss below what another ruled out" (seed: u64)
     expect statements.all(other => other.termination.may_terminate == one.termination.may_terminate)
   }
 }
+
+test "replacements that the service turned down don't change the rebate" {
+  var season = shortened_season(84, 45)
+  season.delivery.replacements += List.filled_by(1_000, n => offer("no{n}", "regular", :no))
+  expect season.statement(5_000_000)?.loss == shortened_season(84, 45).statement(5_000_000)?.loss
+}
