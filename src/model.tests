@@ -362,3 +362,30 @@ test "the order of the input changes nothing, however early the search stops" (s
       == outcome(world.contract(), world.schedule(), world.delivery(), effort)
   }
 }
+
+// An extra that's accepted for none of the places, or only for those that it can't fill.
+fn World.idle_extra(self, edit rng: random.Rng, id: Str) -> Extra {
+  lineup = @lineup_before_extras()
+  keen = Extra {
+    id,
+    game: worlds.random_game(edit rng, self),
+    accepted_for: @fixtures.map(one => one.id),
+  }
+
+  closed = some_of(edit rng, @fixtures.size, 70).filter(at => not @may_place(keen, at, lineup))
+  Extra { ..keen, accepted_for: closed.map(at => @fixtures[at].id) }
+}
+
+test "a replacement that can fill no place changes nothing, however early the search stops" (
+  seed: u64,
+) {
+  var rng = random.new(seed)
+  for world in [random_world(edit rng), contested_world(edit rng)] {
+    var padded = copy world
+    for n in 0..8 { padded.extras.push(world.idle_extra(edit rng, "x{n}-idle")) }
+    for effort in [0, 300, 1_200, default_effort] {
+      expect outcome(padded.contract(), padded.schedule(), padded.delivery(), effort)
+        == outcome(world.contract(), world.schedule(), world.delivery(), effort)
+    }
+  }
+}
