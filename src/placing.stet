@@ -59,13 +59,24 @@ pub fn choose(
     }
   }
 
-  board = Board { contract, places, offers, needs, grain: common_grain(places, offers) }
+  // An offer that can fill no place would use up effort, and could tip a tie.
+  usable =
+    positions(offers.size).filter(at => places.any(place => offers[at].may_fill(place, contract)))
+  candidates = usable.map(at => offers[at])
+  board = Board {
+    contract,
+    places,
+    offers: candidates,
+    needs,
+    grain: common_grain(places, candidates),
+  }
+
   (found, unexplored) = board.meet_needs(effort)
   if found is none and not unexplored.is_empty() { fail Problem.replacements_too_entangled }
 
   plan = found else board.best(Branch {}, [])
   var chosen = List<Int?>.filled(offers.size, none)
-  for pair in plan { chosen[pair.offer] = pair.place }
+  for pair in plan { chosen[usable[pair.offer]] = pair.place }
   credit = board.total_credit(plan)
   ceiling = unexplored.map(branch => branch.ceiling).max() else credit
   Placing { places: chosen, headroom: max(ceiling - credit, 0) }
@@ -252,7 +263,7 @@ fn Board.best(self, branch: Branch, favored: [Need]) -> List<Pair> {
 
   // Sorting by id keeps the order of the input from settling a tie.
   offers = positions(@offers.size)
-    .filter(at => @offers[at].accepted is not :no and not plan.any(pair => pair.offer == at))
+    .filter(at => not plan.any(pair => pair.offer == at))
     .sorted_by(at => @offers[at].id)
   places = positions(@places.size)
     .filter(at => @places[at].fate is :lost and not plan.any(pair => pair.place == at))
