@@ -1,12 +1,12 @@
 // Seasons of a real league's size, in which the minimums and the credit pull the replacements in
 // different directions. There are far too many placings for a model to try.
 import random
-import ./contracts { Contract, Minimum }
+import ./contracts { Category, Contract, Minimum, Number }
 import ./payments { Installment }
 import ./placing { default_effort }
 import ./rebates { Statement, revalue }
 import ./samples { may_day, offer, played, promise }
-import ./seasons { Delivery, Promise, Replacement }
+import ./seasons { Delivery, Played, Promise, Replacement }
 
 data Season { contract: Contract, schedule: List<Promise>, delivery: Delivery }
 
@@ -119,4 +119,55 @@ test "replacements that the service turned down don't change the rebate" {
   var season = shortened_season(84, 45)
   season.delivery.replacements += List.filled_by(1_000, n => offer("no{n}", "regular", :no))
   expect season.statement(5_000_000)?.loss == shortened_season(84, 45).statement(5_000_000)?.loss
+}
+
+// Twenty clubs meet in 380 matches, and each pairing is a category with a weight of its own. The
+// last 92 are canceled, and each club's minimum asks for half of those that it lost.
+fn club_season(seed: u64) -> Season {
+  var rng = random.new(seed), season = shortened_season(seed, 92)
+  season.delivery.replacements.truncate(100)
+  season.contract.minimums = List.filled_by(20, club => Minimum { name: "club {club}", count: 0 })
+
+  pull = List.filled_by(20, _ => 50 + rng.below(250))
+  var pairings = List<Text>()
+  for home in 0..20 {
+    for away in 0..home {
+      name = "club {home} v club {away}"
+      weight = Number.units(pull[home] + pull[away])
+      pairings.push(name)
+      season.contract.categories[name] = Category { weight, is_final: false }
+      for club in [home, away] { season.contract.minimums[club].categories.push(name) }
+    }
+  }
+
+  var fixtures = pairings + pairings
+  rng.shuffle(edit fixtures)
+  for at, pairing in fixtures { season.schedule[at].category = pairing }
+  for at in 0..100 {
+    season.delivery.replacements[at].category = fixtures[rng.below(380)]
+  }
+
+  for edit minimum in season.contract.minimums {
+    minimum.count = (38 + fixtures[..380 - 92].count(name => minimum.categories.has(name))) / 2
+  }
+
+  season
+}
+
+// The same season, after 2,000 friendlies of no worth, and with each replacement accepted for
+// every match by name.
+fn Season.with_long_acceptances(self) -> Season {
+  friendlies = List.filled_by(2_000, n => promise("f{n}", "friendly"))
+  var season = Season { ..self, schedule: friendlies + @schedule }
+  season.contract.categories["friendly"] = Category { weight: 0, is_final: false }
+  season.delivery.played += friendlies.map(one => Played { id: one.id })
+  ids = season.schedule.map(one => one.id)
+  for edit event in season.delivery.replacements { event.accepted = :for_one_of(ids) }
+  season
+}
+
+// This runs out of time if the search reads the lists whenever it weighs a pair.
+test "naming every match that a replacement is accepted for doesn't slow the search" {
+  season = club_season(8).with_long_acceptances()
+  expect season.statement(50_000_000)?.termination.may_terminate == false
 }
