@@ -7,6 +7,7 @@ import ./placing { default_effort }
 import ./rebates { Statement, revalue }
 import ./samples { may_day, offer, played, promise }
 import ./seasons { Delivery, Played, Promise, Replacement }
+import ./slots { Slot }
 
 data Season { contract: Contract, schedule: List<Promise>, delivery: Delivery }
 
@@ -170,4 +171,40 @@ fn Season.with_long_acceptances(self) -> Season {
 test "naming every match that a replacement is accepted for doesn't slow the search" {
   season = club_season(8).with_long_acceptances()
   expect season.statement(50_000_000)?.termination.may_terminate == false
+}
+
+type NameList = categories | equals | slots
+
+// The same season, with 300 names that no match has at the start of each list of that kind.
+fn Season.with_long(self, list: NameList) -> Season {
+  var contract = @contract
+  unused = List.filled_by(300, n => "unused {n}")
+  for name in unused {
+    contract.categories[name] = Category { weight: 1, is_final: false }
+  }
+
+  match list {
+    :categories => for edit one in contract.minimums { one.categories = unused + one.categories }
+    :equals => for name, terms in @contract.categories {
+      contract.categories[name] = Category { ..terms, equals: unused + terms.equals }
+    }
+    :slots => {
+      // The first of these is open all day, so it takes the place of the other hours.
+      midnight = samples.clock("00:00")
+      percent = contract.other_hours_percent
+      contract.slots += unused.map(name => Slot { name, from: midnight, until: midnight, percent })
+      for edit one in contract.minimums {
+        one.slots = contract.slots.map(slot => slot.name).reversed()
+      }
+    }
+  }
+
+  Season { ..self, contract }
+}
+
+// With the acceptances, these are all the lists that say what a replacement does in a place.
+test "no list of names in the contract slows the search" {
+  season = club_season(8)
+  long = season.with_long(each(NameList.all)).statement(50_000_000) else panic("refused")
+  expect long.loss == season.statement(50_000_000)?.loss
 }
