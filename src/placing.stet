@@ -7,7 +7,7 @@ import ./replacements { Offer }
 import ./seasons { Place }
 import ./termination
 
-// An offer and a place, by their positions.
+// An offer and a place, by their positions on the board.
 data Pair { offer: Int, place: Int }
 
 // This outweighs all the credit that a season can earn.
@@ -18,12 +18,23 @@ type Price = i128 where 0 <= it <= top_price
 
 // A minimum that's missed unless `shortfall` replacements count toward it. When the need is
 // favored, each that does gains `price`.
-data Need { minimum: Minimum, shortfall: Int, price: Price = top_price }
+data Need { position: Int, shortfall: Int, price: Price = top_price }
 
+// A lost place. Its category is a position among those of the lost places.
+data Vacancy { points: Points, category: Int }
+
+// An offer, and what the contract makes of it in each lost place.
+data Candidate {
+  points: Points,
+  may_fill: List<Bool>,      // for each place
+  counts: List<List<Bool>>,  // for each need, and then for each category of place
+}
+
+// All that the search knows. It holds no names, so a pair takes the same time to weigh however long
+// the input's lists are, and the effort is a fair measure of the time.
 type Board {
-  contract: read Contract,
-  places: [Place],
-  offers: [Offer],
+  places: List<Vacancy>,
+  offers: List<Candidate>,
   needs: List<Need>,
   grain: Int,  // Every credit is a multiple of this.
 }
@@ -50,36 +61,55 @@ pub fn choose(
   offers: [Offer],
   effort: Size = default_effort,
 ) -> Placing {
-  // The search takes the needs in turn, so their order mustn't be the input's.
-  var needs = List<Need>()
-  for minimum in contract.minimums.sorted_by(one => one.name) {
-    tally = termination.tally(contract, minimum, places)
-    if tally.is_missed() {
-      needs.push(Need { minimum, shortfall: tally.required - tally.counted })
-    }
-  }
+  // Sorting by id keeps the order of the input from settling a tie.
+  lost =
+    positions(places.size).filter(at => places[at].fate is :lost).sorted_by(at => places[at].id)
 
   // An offer that can fill no place would use up effort, and could tip a tie.
-  usable =
-    positions(offers.size).filter(at => places.any(place => offers[at].may_fill(place, contract)))
-  candidates = usable.map(at => offers[at])
-  board = Board {
-    contract,
-    places,
-    offers: candidates,
-    needs,
-    grain: common_grain(places, candidates),
-  }
+  usable = positions(offers.size)
+    .filter(at => lost.any(place => offers[at].may_fill(places[place], contract)))
+    .sorted_by(at => offers[at].id)
 
+  board = Board(contract, places, lost.map(at => places[at]), usable.map(at => offers[at]))
   (found, unexplored) = board.meet_needs(effort)
   if found is none and not unexplored.is_empty() { fail Problem.replacements_too_entangled }
 
   plan = found else board.best(Branch {}, [])
   var chosen = List<Int?>.filled(offers.size, none)
-  for pair in plan { chosen[usable[pair.offer]] = pair.place }
+  for pair in plan { chosen[usable[pair.offer]] = lost[pair.place] }
   credit = board.total_credit(plan)
   ceiling = unexplored.map(branch => branch.ceiling).max() else credit
   Placing { places: chosen, headroom: max(ceiling - credit, 0) }
+}
+
+// `places` is the whole season's, and the board has those that are `lost`.
+fn Board.new(contract: Contract, places: [Place], lost: [Place], offers: [Offer]) -> Board {
+  // The search takes the needs in turn, so their order mustn't be the input's.
+  var needs = List<Need>(), missed = List<Minimum>()
+  for minimum in contract.minimums.sorted_by(one => one.name) {
+    tally = termination.tally(contract, minimum, places)
+    if tally.is_missed() {
+      needs.push(Need { position: needs.size, shortfall: tally.required - tally.counted })
+      missed.push(minimum)
+    }
+  }
+
+  var categories = Map<Text, Int>(), vacancies = List<Vacancy>()
+  for place in lost {
+    category = categories.get_or_insert(place.promised.category, categories.size)
+    vacancies.push(Vacancy { points: place.promised.points, category })
+  }
+
+  names = categories.keys()
+  candidates = offers.map(offer => Candidate {
+    points: offer.airing.points,
+    may_fill: lost.map(place => offer.may_fill(place, contract)),
+    counts: missed.map(
+      minimum => names.map(name => termination.counts_toward(contract, minimum, name, offer.airing))
+    ),
+  })
+
+  Board { places: vacancies, offers: candidates, needs, grain: common_grain(places, offers) }
 }
 
 spec fn divides(divisor: Int, n: Int) -> Bool { n == 0 or (divisor > 0 and n % divisor == 0) }
@@ -137,7 +167,7 @@ fn Search.can_improve_in(self, branch: Branch) -> Bool { branch.ceiling > @credi
 // Finds a branch's best plan for these needs, and pays for it and for its tallies.
 fn Search.solve(edit self, board: Board, branch: Branch, favored: [Need]) -> List<Pair> {
   plan = board.best(branch, favored)
-  pairs = board.offers.size * board.places.count(place => place.fate is :lost)
+  pairs = board.offers.size * board.places.size
   @effort_left -= pairs * (favored.size + 1) + plan.size * board.needs.size
   plan
 }
@@ -260,14 +290,8 @@ fn Board.best_if_enough(self, branch: Branch, needs: [Need], edit search: Search
 // reserved pairs.
 fn Board.best(self, branch: Branch, favored: [Need]) -> List<Pair> {
   var plan = branch.reserved
-
-  // Sorting by id keeps the order of the input from settling a tie.
-  offers = positions(@offers.size)
-    .filter(at => not plan.any(pair => pair.offer == at))
-    .sorted_by(at => @offers[at].id)
-  places = positions(@places.size)
-    .filter(at => @places[at].fate is :lost and not plan.any(pair => pair.place == at))
-    .sorted_by(at => @places[at].id)
+  offers = positions(@offers.size).filter(at => not plan.any(pair => pair.offer == at))
+  places = positions(@places.size).filter(at => not plan.any(pair => pair.place == at))
 
   columns = assignment.best_pairs(offers.size, places.size, (row, column) => {
     pair = Pair { offer: offers[row], place: places[column] }
@@ -284,7 +308,7 @@ fn Board.best(self, branch: Branch, favored: [Need]) -> List<Pair> {
 }
 
 fn Board.allows(self, pair: Pair, branch: Branch) -> Bool {
-  @offers[pair.offer].may_fill(@places[pair.place], @contract) and not branch.banned.has(pair)
+  @offers[pair.offer].may_fill[pair.place] and not branch.banned.has(pair)
 }
 
 fn Board.gain(self, pair: Pair, favored: [Need]) -> i128 {
@@ -292,7 +316,7 @@ fn Board.gain(self, pair: Pair, favored: [Need]) -> i128 {
 }
 
 fn Board.credit(self, pair: Pair) -> Int {
-  min(@offers[pair.offer].airing.points, @places[pair.place].promised.points)
+  min(@offers[pair.offer].points, @places[pair.place].points)
 }
 
 fn Board.total_credit(self, plan: [Pair]) -> Int { plan.sum(pair => @credit(pair)) }
@@ -302,8 +326,7 @@ fn Board.surplus(self, plan: [Pair], need: Need) -> Int {
 }
 
 fn Board.helps(self, pair: Pair, need: Need) -> Bool {
-  promised = @places[pair.place].promised.category
-  termination.counts_toward(@contract, need.minimum, promised, @offers[pair.offer].airing)
+  @offers[pair.offer].counts[need.position][@places[pair.place].category]
 }
 
 fn positions(size: Size) -> List<Int> { List.filled_by(size, at => at) }
