@@ -208,3 +208,8 @@ test "no list of names in the contract slows the search" {
   long = season.with_long(each(NameList.all)).statement(50_000_000) else panic("refused")
   expect long.loss == season.statement(50_000_000)?.loss
 }
+
+// One placing that meets every minimum loses 21,005,038.68, so no more than that should be charged.
+test "a minimum for each club doesn't inflate the loss" {
+  expect club_season(8).statement(50_000_000)?.loss is some(loss) and loss <= 21_005_038.68
+}
