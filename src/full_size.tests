@@ -213,3 +213,9 @@ test "no list of names in the contract slows the search" {
 test "a minimum for each club doesn't inflate the loss" {
   expect club_season(8).statement(50_000_000)?.loss is some(loss) and loss <= 21_005_038.68
 }
+
+// The search can't finish on most of those whose minimums can be met.
+test "with a minimum for each club, the loss is within a tenth of the least that it could be" {
+  statement = club_season(u64(each(0..24))).statement(50_000_000) else panic("refused")
+  expect 10 * statement.loss.units <= 11 * statement.least_loss.units
+}
