@@ -48,7 +48,7 @@ pub data Placing {
 // Meeting overlapping minimums is as hard as set cover, so a search could go on for years. This is
 // about how many times it may weigh a pair, for its credit or for a need, which takes a few
 // seconds. It always follows its first lead to the end.
-pub const default_effort = 500_000_000
+pub const default_effort = 1_000_000_000
 
 // How many times a branch's prices are adjusted before it's split.
 const pricing_rounds = 25
@@ -188,25 +188,59 @@ fn Search.step(edit self, board: Board, branch: Branch, favored: [Need]) -> List
 // branches that it had no effort left for.
 fn Board.meet_needs(self, effort: Size) -> (List<Pair>?, List<Branch>) {
   var search = Search { effort_left: effort, free_branches: @needs.size }
-  root = Branch { prices: List.filled(@needs.size, 0) }
+  var root = Branch { prices: List.filled(@needs.size, 0) }
   richest = @explore(root, edit search)
   while search.found is none {
     _ = @explore(search.next() else return (none, search.open), edit search)
   }
 
   // Prices need a plan to aim at. Starting over with one lets every branch inherit the root's.
+  @reprice(edit root, richest, search.credit)
+  @tighten(edit root, edit search)
+
+  // Prices that aim at a poor plan overshoot. So if they haven't settled it, find a better one, and
+  // start them again.
+  if search.can_improve_in(root) {
+    @bid_for_needs(richest, edit search)
+    root.prices = List.filled(@needs.size, 0)
+    @reprice(edit root, richest, search.credit)
+  }
+
   search.open = [root]
-  @reprice(edit search.open[0], richest, search.credit)
   loop {
     var branch = search.next() else return (search.found, search.open)
-    for _ in 0..pricing_rounds {
-      if search.effort_left <= 0 or not search.can_improve_in(branch) { break }
+    @tighten(edit branch, edit search)
+    if search.can_improve_in(branch) { _ = @explore(branch, edit search) }
+  }
+}
 
-      plan = search.step(self, branch, @priced_needs(branch).filter(need => need.price > 0))
-      @reprice(edit branch, plan, search.credit)
+// Adjusts a branch's prices for some rounds, or until its ceiling rules it out.
+fn Board.tighten(self, edit branch: Branch, edit search: Search) {
+  for _ in 0..pricing_rounds {
+    if search.effort_left <= 0 or not search.can_improve_in(branch) { break }
+
+    plan = search.step(self, branch, @priced_needs(branch).filter(need => need.price > 0))
+    @reprice(edit branch, plan, search.credit)
+  }
+}
+
+// Looks for a plan that meets the needs cheaply, since the first that the search finds meets them
+// at any cost. As in an auction, each unmet need raises its price until they're all met.
+fn Board.bid_for_needs(self, richest: [Pair], edit search: Search) {
+  var needs = @needs.map(need => Need { ..need, price: 0 }), plan = copy richest
+
+  // Small raises give up the least credit. They grow, so there are at most about 270 rounds.
+  at_stake = i128(@total_credit(richest) - search.credit)
+  var raise = at_stake / 4_096 + 1
+  while raise <= at_stake and search.effort_left > 0 {
+    if needs.all(need => @surplus(plan, need) >= 0) { return }
+
+    for edit need in needs {
+      if @surplus(plan, need) < 0 { need.price = min(need.price + raise, top_price) }
     }
 
-    if search.can_improve_in(branch) { _ = @explore(branch, edit search) }
+    plan = search.step(self, Branch {}, needs.filter(need => need.price > 0))
+    raise += raise / 32 + 1
   }
 }
 
