@@ -84,3 +84,9 @@ test "records that contradict each other are refused" {
   expect places([playoff_game(5)], swept) fails :played_after_series_ended("game5")
   expect places([promise("game5", "final")], swept) fails :unknown(:series, "playoff")
 }
+
+test "a match that's canceled twice is refused" {
+  schedule = [promise("a", "derby"), promise("b", "derby")]
+  mistyped = Delivery { as_of: may_day("09:00"), played: [], canceled: ["a", "a"] }
+  expect places(schedule, mistyped) fails :repeated(:event, "a")
+}
