@@ -85,3 +85,18 @@ test "a file that's missing or malformed exits with 2" with scenarios {
       == CommandResult { exit_code: 2, stderr: "rebate: contract: \"fee\": can't be negative\n" }
   })
 }
+
+// Finds the lists in the files themselves, so that it covers one that's added to the example.
+test "a name that's repeated in any list is refused" with scenarios {
+  with_example(() => {
+    (path, text) = each(("c", contract), ("s", schedule), ("d", delivery))
+    for at in 0..text.size {
+      if not text[at..].starts_with(`["`) { continue }
+
+      name = text[at + 2..].cut('"').0
+      write_file(path, "{text[..=at]}\"{name}\", {text[at + 1..]}")
+      refusal = run_command("c s d")
+      expect refusal.exit_code == 1 and refusal.stderr.ends_with("\"{name}\" is listed twice\n")
+    }
+  })
+}
