@@ -5,7 +5,7 @@ import tzdata
 import zone
 import ./amounts { Money, Percent }
 import ./payments { Installment }
-import ./problems { Problem, check_distinct, check_known }
+import ./problems { Problem, check_distinct, check_references }
 import ./slots { Slot }
 
 // Only the ratios between weights matter. The upper limit keeps a match's Points inside an Int.
@@ -66,14 +66,15 @@ pub fn Contract.validate(self) {
   if billed != @fee.units { fail Problem.installments_differ_from_fee }
 
   check_distinct(:slot, @slots.map(slot => slot.name))
+  for slot in @slots { check_distinct(:day, slot.days.map(day => "{day.name}")) }
   for _, category in @categories {
-    check_known(:category, category.equals, name => @categories.has(name))
+    check_references(:category, category.equals, name => @categories.has(name))
   }
 
   check_distinct(:minimum, @minimums.map(minimum => minimum.name))
   for minimum in @minimums {
-    check_known(:category, minimum.categories, name => @categories.has(name))
-    check_known(:slot, minimum.slots, name => @slots.any(slot => slot.name == name))
+    check_references(:category, minimum.categories, name => @categories.has(name))
+    check_references(:slot, minimum.slots, name => @slots.any(slot => slot.name == name))
   }
 }
 

@@ -1,7 +1,7 @@
 // The reasons that a season can't be valued. Each is a mistake or a gap in the input, where a guess
 // would move money.
 
-pub type Kind = category | slot | minimum | event | series
+pub type Kind = category | slot | day | minimum | event | series
 
 pub type Problem =
   | repeated(Kind, name: Text)
@@ -58,7 +58,9 @@ pub fn check_distinct(kind: Kind, names: [Text]) {
   }
 }
 
-pub fn check_known(kind: Kind, names: [Text], is_known: fn(Str) -> Bool) {
+// A name that's given twice may be a slip for another, which would then be missing from the list.
+pub fn check_references(kind: Kind, names: [Text], is_known: fn(Str) -> Bool) {
+  check_distinct(kind, names)
   for name in names {
     if not is_known(name) { fail Problem.unknown(kind, name) }
   }

@@ -3,7 +3,7 @@ import json { Json }
 import zone
 import ./amounts { Money }
 import ./contracts { Airing, Contract, Points }
-import ./problems { Problem, check_distinct, check_known }
+import ./problems { Problem, check_distinct, check_references }
 
 pub type GameNumber = Int where it >= 1, "must be at least 1"
 pub data SeriesGame { series: Text, game: GameNumber }
@@ -212,20 +212,21 @@ pub fn find_places(
 
 fn check_names(schedule: [Promise], delivery: Delivery) {
   promised_ids = schedule.map(promise => promise.id)
-  played_ids = delivery.played.map(played => played.id)
-  check_distinct(:event, played_ids)
 
   // A promised match has a place of its own, so it can't also be a replacement.
   check_distinct(:event, promised_ids + delivery.replacements.map(replacement => replacement.id))
 
   promised = Set.of(promised_ids)
-  check_known(:event, played_ids + delivery.canceled, id => promised.has(id))
+  check_references(:event, delivery.played.map(played => played.id), id => promised.has(id))
+  check_references(:event, delivery.canceled, id => promised.has(id))
   for replacement in delivery.replacements {
-    if replacement.accepted is :for_one_of(ids) { check_known(:event, ids, id => promised.has(id)) }
+    if replacement.accepted is :for_one_of(ids) {
+      check_references(:event, ids, id => promised.has(id))
+    }
   }
 
   series = Set.of(schedule.filter_map(promise => promise.if_series_reaches?.series))
-  check_known(:series, delivery.series_ended_after.keys(), name => series.has(name))
+  check_references(:series, delivery.series_ended_after.keys(), name => series.has(name))
 }
 
 fn fate_of(contract: Contract, local: zone.Zone, promise: Promise, delivery: Delivery) -> Fate {
