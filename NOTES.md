@@ -2,12 +2,14 @@
 
 ## Open questions for the owner
 The brief doesn't settle these. Each has the answer that the program gives today.
-- **Is a conditional game owed if its series is abandoned?** Yes, in full, if it's listed as canceled and its series has no end on record. One that's overdue with neither is refused. A contract can give such games a lighter category.
+- **Is a conditional game owed if its series is abandoned?** Yes, in full, if it's listed as canceled and its series has no end on record. So a series that ended early earns a rebate if its games are listed as canceled and its end is left out, and the statement gives no warning. One that's overdue with neither is refused. A contract can give such games a lighter category.
 - **Does a missed minimum cost money too?** No. It gives the right to terminate, with no notice or cure period. Losses earn a rebate whether or not the minimums are met.
 - **Does a final's equal earn full credit?** It earns its own weight, so a lighter equal leaves a loss. Another event of the final's own category is always an equal.
-- **Do announced dates count in mid-season?** Yes. A match or an accepted replacement with a kickoff after `as_of` is valued as announced, and counts toward the minimums. If it falls through, value the season again.
-- **Who chooses a replacement's place, if it was accepted for several?** The program does, in the league's favor: minimums first, and then the most credit.
-- **May a rebate be given before the best placing is known?** Yes, if some rebate is due under any placing and the right to terminate isn't in doubt. It's that of the best placing found, so it may be too high, and the statement says how low the loss could be.
+- **Do announced dates count in mid-season?** Yes. A match or an accepted replacement with a kickoff after `as_of` is valued as announced, and counts toward the minimums. If it falls through, value the season again. That goes for a conditional game too, so moving one can earn a rebate or the right to terminate before its series is known to need it.
+- **Who chooses a replacement's place, if it was accepted for several?** The program does, in the league's favor: minimums first, and then the most credit. Minimums come first even if the loss then passes the limit, so that the league pays more and the service may still terminate.
+- **May a rebate be given before the best placing is known?** Yes, if some rebate is due under any placing and the right to terminate isn't in doubt. It's that of the best placing found, so it may be too high, and the statement says how low the loss could be. With a minimum for each club, the loss was at most 8% above that on trial seasons of 380 or 1,230 matches, but up to 38% on ones of 2,430 with 900 or more lost. The alternative is to refuse such a season.
+- **Which minimums are missed, if they can't all be met?** Those that the placing with the most credit misses. So a statement can show one as missed that could have been met by itself, though the right to terminate is sound.
+- **Is a match in prime time if an earlier slot covers it too?** No, it's in the first slot alone. So a derby that's moved from "prime" to an overlapping "Sunday night" can miss a prime-time minimum with no loss at all, unless the minimum names both.
 
 ## Rules that must always hold
 1. One delivered match fills at most one promised place.
@@ -22,14 +24,15 @@ The brief doesn't settle these. Each has the answer that the program gives today
 
 ## Other rules
 - A match that isn't listed as played is lost once its kickoff has come, or once it's listed as canceled.
+- A played match whose `kickoff` is null was played as promised. One that's put off with no new date belongs in `canceled`.
+- A game that its series reached is still to come until its kickoff, even if the series' end is already on record.
 - A promised match that's put off beyond the last day is lost. A replacement that the service accepted may be on any day.
 - A match that's better than promised doesn't offset another. Within one match, a better hour does offset lost exclusivity.
 - A replacement only fills a lost place, and can't top up a downgraded match.
 - Equality runs one way and doesn't chain: only the categories in a final's own `equals` can replace it.
-- A slot includes its start and not its end. One that runs past midnight belongs to the day it opened, and one whose ends are the same lasts a whole day.
+- A slot includes its start and not its end. One that runs past midnight belongs to the day it opened, one whose ends are the same lasts a whole day, and one with an empty list of days never opens.
 - A minimum counts the promised places of its categories, if what fills each is of those categories or the place's equal, and meets its hours and exclusivity. So a derby in a regular match's place doesn't count as a derby.
 - A series that ends early lowers a minimum only as far as it puts it out of reach. Its unneeded games keep their share of the fee.
-- If the minimums can't all be met, replacements are placed for credit alone, and the tallies are those of that placing.
 - A loss has to pass the tolerance or the loss limit, and not just reach it. The limit applies to the loss before the tolerance.
 - The total loss, the tolerance and the limit are each rounded once, to the cent, with half a cent going up. Odd cents of a split go to the largest remainders, and then to the earliest listed.
 - Ids and the minimums' names, and not the order of the input, settle a tie between placings, and which one a search that's cut short finds.

@@ -80,7 +80,9 @@ pub fn Contract.validate(self) {
 
 pub fn Contract.load_zone(self) -> zone.Zone {
   // The claims about hours and dates call this too, so they'd hold for whatever zone it gave.
-  claim if succeeds { tzdata.load(@time_zone) is some(named) and identical(result, named) }
+  claim if succeeds {
+    tzdata.load(@time_zone) is some(named) and identical(result, named)
+  }
 
   tzdata.load(@time_zone) else fail Problem.unknown_time_zone(@time_zone)
 }
