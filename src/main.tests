@@ -100,3 +100,32 @@ test "a name that's repeated in any list is refused" with scenarios {
     }
   })
 }
+
+// The example's delivery, with these fields in place of the series' end.
+fn open_series(fields: Str = "") -> Text {
+  delivery.replace(`"series_ended_after": {"playoff": 4},`, fields)
+}
+
+fn with_game_5_canceled(text: Str) -> Text {
+  text.replace(`"canceled": [`, `"canceled": ["playoff-5", `)
+}
+
+// The lines of a statement, with one space between their columns.
+fn rows(printed: CommandResult) -> List<Text> {
+  expect printed.exit_code == 0
+  printed.stdout.lines().map(line => line.words().list().join(" "))
+}
+
+test "an abandoned series is owed in full, and can't also have ended" with scenarios {
+  with_example(() => {
+    abandoned = open_series(`"series_abandoned": ["playoff"],`)
+    found = rows(run_on(each(abandoned, with_game_5_canceled(abandoned))))
+    expect found.has("Loss 3,060,000.00") and found.has("Rebate 2,760,000.00")
+
+    both = open_series(`"series_abandoned": ["playoff"], "series_ended_after": {"playoff": 4},`)
+    expect run_on(both) == CommandResult {
+      exit_code: 1,
+      stderr: "rebate: the series \"playoff\" is listed as both ended and abandoned\n",
+    }
+  })
+}

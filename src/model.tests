@@ -37,7 +37,7 @@ fn World.lineup_before_extras(self) -> Lineup {
       return if @day_of(game.start) <= @last_day { game } else { none }
     }
 
-    if one.is_canceled or @is_excused(one) or one.promised.start <= @now {
+    if one.is_canceled or @is_excused(one) or @is_abandoned(one) or one.promised.start <= @now {
       none
     } else {
       one.promised

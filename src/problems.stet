@@ -12,6 +12,7 @@ pub type Problem =
   | promised_after_last_day(id: Text)
   | played_and_canceled(id: Text)
   | played_after_series_ended(id: Text)
+  | ended_and_abandoned(series: Text)
   | series_result_missing(id: Text)
   | worthless_schedule
   | weights_too_large
@@ -31,6 +32,8 @@ pub Problem is Shown {
       :played_and_canceled(id) => "\"{id}\" is listed as both played and canceled"
       :played_after_series_ended(id) =>
         "\"{id}\" is listed as played, but its series ended before it"
+      :ended_and_abandoned(series) =>
+        "the series \"{series}\" is listed as both ended and abandoned"
       :series_result_missing(id) =>
         "\"{id}\" wasn't played: say when its series ended, or list it as canceled"
       :worthless_schedule => "the schedule has no match of any value to spread the fee over"

@@ -47,6 +47,7 @@ pub data Delivery is Json {
   canceled: List<Text> = [],
   replacements: List<Replacement> = [],
   series_ended_after: Map<Text, GameNumber> = Map(),
+  series_abandoned: List<Text> = [],  // the series that will never be finished
   rebate_received: Money = 0,  // already refunded, or taken off installments that are now past
 }
 
@@ -109,6 +110,10 @@ pub spec fn Promise.is_beyond_series_end(self, delivery: Delivery) -> Bool {
     and last_game < condition.game
 }
 
+pub spec fn Promise.is_abandoned(self, delivery: Delivery) -> Bool {
+  @if_series_reaches is some(condition) and delivery.series_abandoned.has(condition.series)
+}
+
 // Every match that was needed was played, and none was moved or shared.
 pub spec fn Delivery.is_as_promised(self, schedule: [Promise]) -> Bool {
   (every entry in @played { entry.kickoff is none and entry.is_exclusive is none })
@@ -158,7 +163,9 @@ pub spec fn Fate.follows_records(
     }
   } else if promise.is_beyond_series_end(delivery) {
     return self is :not_needed
-  } else if delivery.as_of < promise.kickoff and not delivery.canceled.has(promise.id) {
+  } else if delivery.as_of < promise.kickoff
+      and not delivery.canceled.has(promise.id)
+      and not promise.is_abandoned(delivery) {
     return self is :to_come
   }
 
@@ -227,6 +234,10 @@ fn check_names(schedule: [Promise], delivery: Delivery) {
 
   series = Set.of(schedule.filter_map(promise => promise.if_series_reaches?.series))
   check_references(:series, delivery.series_ended_after.keys(), name => series.has(name))
+  check_references(:series, delivery.series_abandoned, name => series.has(name))
+  for name in delivery.series_abandoned {
+    if delivery.series_ended_after.has(name) { fail Problem.ended_and_abandoned(name) }
+  }
 }
 
 fn fate_of(contract: Contract, local: zone.Zone, promise: Promise, delivery: Delivery) -> Fate {
@@ -246,17 +257,19 @@ fn fate_of(contract: Contract, local: zone.Zone, promise: Promise, delivery: Del
 fn fate_if_unplayed(promise: Promise, delivery: Delivery) -> Fate {
   owing = obligation(promise, delivery)
   if owing is :lapsed { return :not_needed }
-  if delivery.canceled.has(promise.id) { return :lost }
+  if owing is :abandoned or delivery.canceled.has(promise.id) { return :lost }
   if promise.kickoff > delivery.as_of { return :to_come }
   if owing is :undecided { fail Problem.series_result_missing(promise.id) }
 
   :lost
 }
 
-type Obligation = owed | lapsed | undecided
+type Obligation = owed | abandoned | lapsed | undecided
 
 fn obligation(promise: Promise, delivery: Delivery) -> Obligation {
   condition = promise.if_series_reaches else return :owed
+  if delivery.series_abandoned.has(condition.series) { return :abandoned }
+
   last_game = delivery.series_ended_after.get(condition.series) else return :undecided
   if condition.game <= last_game { :owed } else { :lapsed }
 }

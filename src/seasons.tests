@@ -69,6 +69,28 @@ test "a conditional game of a series with no result has to be accounted for" {
   expect places(schedule, Delivery { as_of: may_day("09:00"), played: [] })[0].fate is :to_come
 }
 
+test "an abandoned series' games are lost unless they're listed as played, even before they're due" {
+  delivery = Delivery {
+    ..played(["game5"]),
+    as_of: may_day(each("09:00", "23:00")),
+    series_abandoned: ["playoff"],
+  }
+
+  found = places([playoff_game(5), playoff_game(6)], delivery)
+  expect found[0].fate is :delivered(_) and found[1].fate is :lost
+}
+
+test "an abandoned series that's unknown, repeated or also ended is refused" {
+  schedule = [playoff_game(5)]
+  var delivery = Delivery { ..played([]), series_abandoned: ["playof"] }
+  expect places(schedule, delivery) fails :unknown(:series, "playof")
+  delivery.series_abandoned = ["playoff", "playoff"]
+  expect places(schedule, delivery) fails :repeated(:series, "playoff")
+  delivery.series_abandoned = ["playoff"]
+  delivery.series_ended_after["playoff"] = each(4, 5)
+  expect places(schedule, delivery) fails :ended_and_abandoned("playoff")
+}
+
 test "records that contradict each other are refused" {
   derby = promise("a", "derby")
   expect places([derby, derby], played([])) fails :repeated(:event, "a")

@@ -27,6 +27,7 @@ pub data Class { weight: Int, is_final: Bool, equals: List<Int> }
 pub data Band { days: List<Int>, from_hour: Int, hours: Int, percent: Int }
 pub data Game { class: Int, start: Int, is_exclusive: Bool }
 pub data Condition { series: Int, game: Int }
+pub type Series = open | ended_after(Int) | abandoned
 
 pub data Fixture {
   id: Text,
@@ -53,7 +54,7 @@ pub data World {
   last_day: Int,
   now: Int,
   received: Int,
-  series_lengths: List<Int?>,
+  series: List<Series>,
   fixtures: List<Fixture> = [],
   extras: List<Extra> = [],
   guarantees: List<Guarantee> = [],
@@ -69,8 +70,12 @@ pub fn World.day_of(self, utc: Int) -> Int { @local_minute(utc).floor_div(minute
 
 pub fn World.is_excused(self, one: Fixture) -> Bool {
   one.condition is some(Condition { series, game })
-    and @series_lengths[series] is some(length)
+    and @series[series] is :ended_after(length)
     and game > length
+}
+
+pub fn World.is_abandoned(self, one: Fixture) -> Bool {
+  one.condition is some(condition) and @series[condition.series] is :abandoned
 }
 
 // Each of the numbers below `size` is kept with a chance of `percent`.
@@ -121,10 +126,10 @@ pub fn random_terms(edit rng: random.Rng) -> World {
     last_day: 8,
     now: if rng.below(2) == 0 { random_start(edit rng, 9) } else { 10 * minutes_per_day },
     received: rng.below(2) * rng.below(largest_bill),
-    series_lengths: List<Int?>.filled_by(2, _ => if rng.below(3) > 0 {
-      1 + rng.below(3)
-    } else {
-      none
+    series: List<Series>.filled_by(2, _ => match rng.below(5) {
+      0 | 1 => :open
+      2 | 3 => :ended_after(1 + rng.below(3))
+      else => :abandoned
     }),
   }
 }
@@ -148,7 +153,7 @@ fn random_fixture(edit rng: random.Rng, world: World, id: Str) -> Fixture {
     }
   } else {
     // An overdue game of a series with no result is refused, unless it's listed as canceled.
-    is_in_doubt = one.condition is not none and world.series_lengths[condition.series] is none
+    is_in_doubt = one.condition is not none and world.series[condition.series] is :open
     one.is_canceled = rng.below(2) == 0 or (is_in_doubt and promised.start <= world.now)
   }
 
@@ -264,8 +269,12 @@ pub fn World.delivery(self) -> Delivery {
 
   for one in @fixtures {
     if one.is_canceled { delivery.canceled.push(one.id) }
-    if one.condition is some(Condition { series, .. }) and @series_lengths[series] is some(length) {
-      delivery.series_ended_after["s{series}"] = length
+    if one.condition is some(Condition { series, .. }) {
+      match @series[series] {
+        :open => {}
+        :ended_after(length) => delivery.series_ended_after["s{series}"] = length
+        :abandoned => delivery.series_abandoned.push_unique("s{series}")
+      }
     }
 
     if one.played is some(Game { start, is_exclusive, .. }) {
