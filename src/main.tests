@@ -129,3 +129,50 @@ test "an abandoned series is owed in full, and can't also have ended" with scena
     }
   })
 }
+
+test "a canceled game of a series with no end on record is refused" with scenarios {
+  with_example(() => {
+    refusal = run_on(with_game_5_canceled(open_series()))
+    expect refusal.exit_code == 1 and refusal.stderr.contains(`"playoff-5"`)
+  })
+}
+
+fn as_of(moment: Str, text: Str) -> Text { text.replace("2027-06-01T00:00:00Z", moment) }
+
+test "a game that's moved loses nothing until it's known to be needed" with scenarios {
+  with_example(() => {
+    morning = "2027-05-11T10:00:00+01:00"
+    moved = open_series()
+      .replace(`"played": [`, `"played": [{"id": "playoff-5", "kickoff": "` + morning + `"},`)
+    before = rows(run_on(as_of("2027-05-09T00:00:00Z", moved)))
+    expect before.has("Loss 1,860,000.00") and before.has("Rebate 1,560,000.00")
+    expect before.has("playoff-5 playoff, prime if needed 0.00")
+    expect before.has("- matches: met (8 counted, 6 required)")
+
+    at_kickoff = rows(run_on(as_of(morning, moved)))
+    expect at_kickoff.has("playoff-5 playoff, prime playoff, other hours 720,000.00")
+    expect at_kickoff.has("Rebate 2,280,000.00")
+  })
+}
+
+test "a game that's canceled loses nothing until it's known to be needed" with scenarios {
+  with_example(() => {
+    canceled = as_of("2027-05-09T00:00:00Z", with_game_5_canceled(delivery))
+    open = rows(run_on(canceled.replace(`"playoff": 4`, "")))
+    expect open.has("Rebate 1,560,000.00") and open.has("- matches: met (8 counted, 6 required)")
+    expect open.has("playoff-5 playoff, prime if needed 0.00")
+
+    ended = rows(run_on(canceled.replace(`"playoff": 4`, `"playoff": 5`)))
+    expect ended.has("Rebate 2,760,000.00") and ended.has("- matches: met (7 counted, 6 required)")
+  })
+}
+
+test "a game is owed once a later game of its series has been played" with scenarios {
+  with_example(() => {
+    game_6 = `{"id": "playoff-6", "category": "playoff", "kickoff": "2027-05-14T20:00:00+01:00", `
+      + `"if_series_reaches": {"series": "playoff", "game": 6}},`
+    write_file("s", schedule.replace("[", "[{game_6}"))
+    found = rows(run_on(open_series().replace(`"played": [`, `"played": [{"id": "playoff-6"},`)))
+    expect found.has("Loss 2,781,818.18") and found.has("Rebate 2,481,818.18")
+  })
+}
