@@ -8,7 +8,7 @@ import ./placing { default_effort }
 import ./rebates { Statement, revalue }
 import ./seasons { Delivery, Place, Promise }
 import ./termination { Verdict }
-import ./worlds { Extra, Fixture, Game, Guarantee, World, minutes_per_day, some_of }
+import ./worlds { Condition, Extra, Fixture, Game, Guarantee, World, minutes_per_day, some_of }
 
 // What the service gets in each fixture's place.
 type Lineup = List<Game?>
@@ -31,8 +31,27 @@ fn World.is_equal(self, promised: Game, shown: Game) -> Bool {
   promised.class == shown.class or @classes[promised.class].equals.has(shown.class)
 }
 
+fn World.is_undecided(self, one: Fixture) -> Bool {
+  Condition { series, game } = one.condition else return false
+  if @series[series] is not :open { return false }
+
+  past = @fixtures.filter(other => other.played is some(shown) and shown.start <= @now)
+  not past.has(one)
+    and not past.any(
+      other => other.condition is some(later) and later.series == series and later.game > game
+    )
+}
+
+// The first undecided game whose kickoff has come.
+fn World.overdue(self) -> Text? {
+  @fixtures.first_where(
+    one => @is_undecided(one) and (one.played else one.promised).start <= @now
+  )?.id
+}
+
 fn World.lineup_before_extras(self) -> Lineup {
   @fixtures.map(one => {
+    if @is_undecided(one) { return one.promised }
     if one.played is some(game) {
       return if @day_of(game.start) <= @last_day { game } else { none }
     }
@@ -154,7 +173,9 @@ fn World.expect_lineup(self, statement: Statement) -> Lineup {
     expect (place.fate is :not_needed) == @is_excused(@fixtures[at])
     expect (place.fate is :lost | :not_needed) == (lineup[at] is none)
     expect (place.fate is :delivered(_))
-      == (@fixtures[at].played is some(game) and @day_of(game.start) <= @last_day)
+      == (@fixtures[at].played is some(game)
+        and @day_of(game.start) <= @last_day
+        and not @is_undecided(@fixtures[at]))
   }
 
   expect statement.unused_replacements == unused.map(extra => extra.id)
@@ -209,9 +230,10 @@ fn World.scheduled(self, guarantee: Guarantee) -> Int {
   @fixtures.count(one => @takes(guarantee, one.promised, one.promised))
 }
 
-fn random_world(edit rng: random.Rng) -> World {
-  var world = worlds.random_season(edit rng)
-  if world.whole_worth() == 0 { return random_world(edit rng) }
+// One of its games may be overdue.
+fn any_world(edit rng: random.Rng, conditional_percent: Int) -> World {
+  var world = worlds.random_season(edit rng, conditional_percent)
+  if world.whole_worth() == 0 { return any_world(edit rng, conditional_percent) }
 
   for _ in 0..rng.below(4) {
     guarantee = world.random_guarantee(edit rng)
@@ -224,6 +246,13 @@ fn random_world(edit rng: random.Rng) -> World {
   world
 }
 
+fn random_world(edit rng: random.Rng) -> World {
+  loop {
+    world = any_world(edit rng, 25)
+    if world.overdue() is none { return world }
+  }
+}
+
 test "every figure of a statement matches the model's" (seed: u64) {
   var rng = random.new(seed)
   for _ in 0..20 {
@@ -231,6 +260,25 @@ test "every figure of a statement matches the model's" (seed: u64) {
     statement = revalue(world.contract(), world.schedule(), world.delivery())
     expect world.expect_figures(statement) == world.best_possible()
     expect statement.is_placing_optimal and statement.least_loss == statement.loss
+  }
+}
+
+test "at every stage of a series, the statement or the refusal is the model's" (seed: u64) {
+  var rng = random.new(seed), world = any_world(edit rng, 90)
+  kickoffs =
+    world.fixtures.flat_map(one => [one.promised.start, (one.played else one.promised).start])
+  for now in kickoffs + kickoffs.map(start => start - 1) {
+    world.now = now
+    if world.overdue() is some(id) {
+      expect revalue(
+        world.contract(),
+        world.schedule(),
+        world.delivery(),
+      ) fails :series_result_missing(id)
+    } else {
+      statement = revalue(world.contract(), world.schedule(), world.delivery())
+      expect world.expect_figures(statement) == world.best_possible()
+    }
   }
 }
 

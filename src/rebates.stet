@@ -64,7 +64,21 @@ pub fn revalue(
     }
   }
 
-  // A league that keeps its promises loses neither money nor the contract.
+  // Nor does one that may not be needed, which counts as promised. Once it's due, there's no
+  // statement until the records say whether it's owed.
+  claim if succeeds {
+    every at, place in result.places {
+      if schedule[at].is_undecided(schedule, delivery) {
+        result.losses[at] == 0
+          and place.fate is not :replaced(_)
+          and place.shown() == place.promised
+          and delivery.as_of < schedule[at].latest_kickoff(delivery)
+      }
+    }
+  }
+
+  // A league that keeps its promises loses neither money nor the contract, whatever it has
+  // announced for the games that may not be needed.
   claim if succeeds and delivery.is_as_promised(schedule) {
     result.loss == 0 and not result.termination.may_terminate
   }

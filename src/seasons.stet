@@ -114,12 +114,40 @@ pub spec fn Promise.is_abandoned(self, delivery: Delivery) -> Bool {
   @if_series_reaches is some(condition) and delivery.series_abandoned.has(condition.series)
 }
 
-// Every match that was needed was played, and none was moved or shared.
-pub spec fn Delivery.is_as_promised(self, schedule: [Promise]) -> Bool {
-  (every entry in @played { entry.kickoff is none and entry.is_exclusive is none })
-    and every promise in schedule {
-      promise.is_beyond_series_end(self) or any entry in @played { entry.id == promise.id }
+// Its new kickoff, if it has one.
+pub spec fn Promise.latest_kickoff(self, delivery: Delivery) -> Moment {
+  entry = delivery.played.first_where(one => one.id == @id) else return @kickoff
+  entry.kickoff else @kickoff
+}
+
+// A match that's listed as played may only have been announced.
+spec fn Promise.has_been_played(self, delivery: Delivery) -> Bool {
+  delivery.played.any(entry => entry.id == @id) and @latest_kickoff(delivery) <= delivery.as_of
+}
+
+// Whether this is a conditional game, and the records don't yet say whether it's owed.
+pub spec fn Promise.is_undecided(self, schedule: [Promise], delivery: Delivery) -> Bool {
+  @if_series_reaches is some(condition)
+    and not delivery.series_ended_after.has(condition.series)
+    and not @is_abandoned(delivery)
+    and not @has_been_played(delivery)
+    and not any other in schedule {
+      other.if_series_reaches is some(later)
+        and later.series == condition.series
+        and later.game > condition.game
+        and other.has_been_played(delivery)
     }
+}
+
+// Every match that's known to be owed was played, and wasn't moved or shared.
+pub spec fn Delivery.is_as_promised(self, schedule: [Promise]) -> Bool {
+  every promise in schedule {
+    promise.is_beyond_series_end(self)
+      or promise.is_undecided(schedule, self)
+      or (@played.first_where(one => one.id == promise.id) is some(entry)
+        and entry.kickoff is none
+        and entry.is_exclusive is none)
+  }
 }
 
 pub spec fn Place.is_intact(self) -> Bool {

@@ -134,7 +134,7 @@ pub fn random_terms(edit rng: random.Rng) -> World {
   }
 }
 
-fn random_fixture(edit rng: random.Rng, world: World, id: Str) -> Fixture {
+fn random_fixture(edit rng: random.Rng, world: World, id: Str, conditional_percent: Int) -> Fixture {
   promised = random_game(edit rng, world)
   condition = Condition { series: rng.below(2), game: 1 + rng.below(4) }
   var one = Fixture {
@@ -142,7 +142,7 @@ fn random_fixture(edit rng: random.Rng, world: World, id: Str) -> Fixture {
     promised,
     played: none,
     is_canceled: false,
-    condition: if rng.below(4) == 0 { condition } else { none },
+    condition: if rng.below(100) < conditional_percent { condition } else { none },
   }
 
   if rng.below(3) == 0 and not world.is_excused(one) {
@@ -152,18 +152,16 @@ fn random_fixture(edit rng: random.Rng, world: World, id: Str) -> Fixture {
       is_exclusive: rng.below(3) > 0,
     }
   } else {
-    // An overdue game of a series with no result is refused, unless it's listed as canceled.
-    is_in_doubt = one.condition is not none and world.series[condition.series] is :open
-    one.is_canceled = rng.below(2) == 0 or (is_in_doubt and promised.start <= world.now)
+    one.is_canceled = rng.below(2) == 0
   }
 
   one
 }
 
 // The model adds the minimums, since it takes the rules to say what a schedule can meet.
-pub fn random_season(edit rng: random.Rng) -> World {
+pub fn random_season(edit rng: random.Rng, conditional_percent: Int) -> World {
   var world = random_terms(edit rng)
-  world.fixtures = List.filled_by(1 + rng.below(6), n => random_fixture(edit rng, world, "m{n}"))
+  world.fixtures = List.filled_by(1 + rng.below(6), n => random_fixture(edit rng, world, "m{n}", conditional_percent))
   for n in 0..rng.below(6) {
     accepted_for = world.fixtures.map(one => one.id).filter(_ => rng.below(4) > 0)
     world.extras.push(Extra { id: "x{n}", game: random_game(edit rng, world), accepted_for })
