@@ -2,10 +2,8 @@
 
 ## Open questions for the owner
 The brief doesn't settle these. Each has the answer that the program gives today.
-- **Is a conditional game owed if its series is abandoned?** Yes, in full, if it's listed as canceled and its series has no end on record. So a series that ended early earns a rebate if its games are listed as canceled and its end is left out, and the statement gives no warning. One that's overdue with neither is refused. A contract can give such games a lighter category.
 - **Does a missed minimum cost money too?** No. It gives the right to terminate, with no notice or cure period. Losses earn a rebate whether or not the minimums are met.
 - **Does a final's equal earn full credit?** It earns its own weight, so a lighter equal leaves a loss. Another event of the final's own category is always an equal.
-- **Do announced dates count in mid-season?** Yes. A match or an accepted replacement with a kickoff after `as_of` is valued as announced, and counts toward the minimums. If it falls through, value the season again. That goes for a conditional game too, so moving one can earn a rebate or the right to terminate before its series is known to need it.
 - **Who chooses a replacement's place, if it was accepted for several?** The program does, in the league's favor: minimums first, and then the most credit. Minimums come first even if the loss then passes the limit, so that the league pays more and the service may still terminate.
 - **May a rebate be given before the best placing is known?** Yes, if some rebate is due under any placing and the right to terminate isn't in doubt. It's that of the best placing found, so it may be too high, and the statement says how low the loss could be. With a minimum for each club, the loss was at most 8% above that on trial seasons of 380 or 1,230 matches, but up to 38% on ones of 2,430 with 900 or more lost. The alternative is to refuse such a season.
 - **Which minimums are missed, if they can't all be met?** Those that the placing with the most credit misses. So a statement can show one as missed that could have been met by itself, though the right to terminate is sound.
@@ -21,9 +19,14 @@ The brief doesn't settle these. Each has the answer that the program gives today
 7. The right to terminate arises when a minimum count is missed or the loss passes the agreed limit, and at no other time.
 8. A search for the replacements' places that's cut short never decides the right to terminate, or whether a rebate is due. If either is in doubt, the season is refused.
 9. The loss is the fee's share of the worth that wasn't delivered. No replacement is credited beyond its own worth, or its place's.
+10. A conditional game causes no loss and no missed minimum until the records show that it was needed, or that its series was abandoned.
 
 ## Other rules
-- A match that isn't listed as played is lost once its kickoff has come, or once it's listed as canceled.
+- A conditional game is *undecided* unless its series has an end on record, or is abandoned, or it or a later game of that series has been played. That means listed in `played`, with a kickoff at or before `as_of`. A later game is one with a higher number.
+- Until its kickoff (the new one, if it has one), an undecided game reads "if needed". Even if it's moved, shared or canceled, it loses nothing, takes no replacement, and counts toward the minimums as promised. Once that kickoff has come, the season is refused.
+- A game that a later played game shows was needed is owed like any other match.
+- A match that's owed, and isn't listed as played, is lost once its kickoff has come, or once it's listed as canceled. A conditional game of an abandoned series is lost at once.
+- Announced dates count, except for undecided games. A match or an accepted replacement with a kickoff after `as_of` is valued as announced, and counts toward the minimums. If it falls through, value the season again.
 - A played match whose `kickoff` is null was played as promised. One that's put off with no new date belongs in `canceled`.
 - A game that its series reached is still to come until its kickoff, even if the series' end is already on record.
 - A promised match that's put off beyond the last day is lost. A replacement that the service accepted may be on any day.
@@ -39,5 +42,5 @@ The brief doesn't settle these. Each has the answer that the program gives today
 - A replacement that can fill no place, such as one that the service turned down, is listed as not credited and changes nothing else.
 - An installment that's due on the day of the valuation, or earlier, is taken as paid.
 - If the service has already received more than the rebate now is, the statement shows what it has to pay back.
-- Unknown fields, unknown or repeated names, records that contradict each other, a schedule of no value and a minimum that the schedule itself doesn't meet are refused.
+- Unknown fields, unknown or repeated names, records that contradict each other (such as a series that both ended and was abandoned), a schedule of no value and a minimum that the schedule itself doesn't meet are refused.
 - A weight is at most 100,000,000, and a schedule's add up to about 900,000,000 at most, so that the arithmetic stays exact.

@@ -40,7 +40,7 @@ pub fn price(fee: Money, places: [Place], headroom: Points) -> Loss {
     result.parts.size == places.size
       and result.parts.sum(part => part.units) == result.total.units
       and every at, place in places {
-        if place.fate is :not_needed { result.parts[at] == 0 }
+        if place.fate is :not_needed | :if_needed { result.parts[at] == 0 }
       }
   }
 

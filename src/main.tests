@@ -29,7 +29,8 @@ test "the example prints its statement" with scenarios {
 test "the statement shows what's to come, a refund and a clawback" with scenarios {
   with_example(() => {
     early = run_on(`{"as_of": "2026-07-01T00:00:00Z", "played": []}`).stdout
-    expect early.count("still to come") == 9 and early.contains("Right to terminate: no\n")
+    expect early.count("still to come") == 8 and early.count("if needed") == 1
+    expect early.contains("Right to terminate: no\n")
 
     late = run_on(delivery.replace("2027-06-01", "2028-06-01")).stdout
     expect late.contains("Refund in cash   1,560,000.00\n\nNo installments remain.\n")
@@ -132,8 +133,11 @@ test "an abandoned series is owed in full, and can't also have ended" with scena
 
 test "a canceled game of a series with no end on record is refused" with scenarios {
   with_example(() => {
-    refusal = run_on(with_game_5_canceled(open_series()))
-    expect refusal.exit_code == 1 and refusal.stderr.contains(`"playoff-5"`)
+    expect run_on(with_game_5_canceled(open_series())) == CommandResult {
+      exit_code: 1,
+      stderr: "rebate: \"playoff-5\" wasn't played, and may not have been needed: "
+        + "say when its series ended, or that it was abandoned\n",
+    }
   })
 }
 

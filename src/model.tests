@@ -171,6 +171,7 @@ fn World.expect_lineup(self, statement: Statement) -> Lineup {
     }
 
     expect (place.fate is :not_needed) == @is_excused(@fixtures[at])
+    expect (place.fate is :if_needed) == @is_undecided(@fixtures[at])
     expect (place.fate is :lost | :not_needed) == (lineup[at] is none)
     expect (place.fate is :delivered(_))
       == (@fixtures[at].played is some(game)

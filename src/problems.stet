@@ -35,7 +35,8 @@ pub Problem is Shown {
       :ended_and_abandoned(series) =>
         "the series \"{series}\" is listed as both ended and abandoned"
       :series_result_missing(id) =>
-        "\"{id}\" wasn't played: say when its series ended, or list it as canceled"
+        "\"{id}\" wasn't played, and may not have been needed: say when its series ended, "
+          + "or that it was abandoned"
       :worthless_schedule => "the schedule has no match of any value to spread the fee over"
       :weights_too_large => "the schedule's weights are too large to add up: scale them all down"
       :replacements_too_entangled =>

@@ -40,7 +40,7 @@ pub fn revalue(
   // Each place has the fate that the records give it, and the worth that the contract does.
   claim if succeeds {
     every at, place in result.places {
-      place.follows_records(contract, contract.load_zone(), schedule[at], delivery)
+      place.follows_records(contract, contract.load_zone(), schedule[at], schedule, delivery)
     }
   }
 

@@ -44,6 +44,7 @@ fn outcome(place: Place) -> Text {
     :delivered(airing) => if airing == place.promised { "as promised" } else { describe(airing) }
     :replaced(substitute) => "by {substitute.id}: {describe(substitute.airing)}"
     :to_come => "still to come"
+    :if_needed => "if needed"
     :not_needed => "not needed"
     :lost => "lost"
   }

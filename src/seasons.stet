@@ -57,6 +57,7 @@ pub type Fate =
   | delivered(Airing)
   | replaced(Substitute)
   | to_come
+  | if_needed   // The records don't yet say whether its series needs it.
   | not_needed  // Its series ended before it.
   | lost
 
@@ -68,7 +69,7 @@ pub spec fn Place.shown(self) -> Airing? {
   match @fate {
     :delivered(airing) => airing
     :replaced(substitute) => substitute.airing
-    :to_come => @promised
+    :to_come | :if_needed => @promised
     :not_needed | :lost => none
   }
 }
@@ -87,7 +88,7 @@ pub fn Place.lost_points(self) -> Points {
     // A match that's worth more than was promised doesn't make up for another.
     :delivered(airing) => max(@promised.points - airing.points, 0)
     :replaced(substitute) => max(@promised.points - substitute.airing.points, 0)
-    :to_come | :not_needed => 0
+    :to_come | :if_needed | :not_needed => 0
     :lost => @promised.points
   }
 }
@@ -127,6 +128,8 @@ spec fn Promise.has_been_played(self, delivery: Delivery) -> Bool {
 
 // Whether this is a conditional game, and the records don't yet say whether it's owed.
 pub spec fn Promise.is_undecided(self, schedule: [Promise], delivery: Delivery) -> Bool {
+  opaque
+
   @if_series_reaches is some(condition)
     and not delivery.series_ended_after.has(condition.series)
     and not @is_abandoned(delivery)
@@ -151,7 +154,8 @@ pub spec fn Delivery.is_as_promised(self, schedule: [Promise]) -> Bool {
 }
 
 pub spec fn Place.is_intact(self) -> Bool {
-  @fate is :not_needed | :to_come or (@fate is :delivered(airing) and airing == @promised)
+  @fate is :not_needed | :if_needed | :to_come
+    or (@fate is :delivered(airing) and airing == @promised)
 }
 
 // Whether this is the promise's place, with the fate and the worth that the records give it. A
@@ -161,6 +165,7 @@ pub spec fn Place.follows_records(
   contract: Contract,
   local: zone.Zone,
   promise: Promise,
+  schedule: [Promise],
   delivery: Delivery,
 ) -> Bool {
   @id == promise.id
@@ -170,9 +175,14 @@ pub spec fn Place.follows_records(
       local.to_local(promise.kickoff),
       promise.is_exclusive,
     )
-    and @fate.follows_records(contract, local, promise, delivery)
+    and if promise.is_undecided(schedule, delivery) {
+      @fate is :if_needed
+    } else {
+      @fate.follows_records(contract, local, promise, delivery)
+    }
 }
 
+// This is for any promise but an undecided game.
 pub spec fn Fate.follows_records(
   self,
   contract: Contract,
@@ -219,7 +229,15 @@ pub fn find_places(
 
   claim if succeeds {
     every at, place in result {
-      place.follows_records(contract, local, schedule[at], delivery)
+      place.follows_records(contract, local, schedule[at], schedule, delivery)
+    }
+  }
+
+  claim if succeeds {
+    every promise in schedule {
+      if promise.is_undecided(schedule, delivery) {
+        delivery.as_of < promise.latest_kickoff(delivery)
+      }
     }
   }
 
@@ -229,16 +247,21 @@ pub fn find_places(
 
   check_names(schedule, delivery)
 
+  reached = games_reached(schedule, delivery)
   var places = List<Place>()
   for promise in schedule {
     kickoff = local.to_local(promise.kickoff)
     if kickoff.date > contract.last_day { fail Problem.promised_after_last_day(promise.id) }
 
     promised = contract.value(promise.category, kickoff, promise.is_exclusive)
+    owing = obligation(promise, delivery, reached)
+    prove (owing is :undecided) == promise.is_undecided(schedule, delivery)
+    prove (owing is :lapsed) == promise.is_beyond_series_end(delivery)
+    prove (owing is :abandoned) == promise.is_abandoned(delivery)
     places.push(Place {
       id: promise.id,
       promised,
-      fate: fate_of(contract, local, promise, delivery),
+      fate: fate_of(contract, local, promise, owing, delivery),
     })
   }
 
@@ -246,6 +269,11 @@ pub fn find_places(
 }
 
 fn check_names(schedule: [Promise], delivery: Delivery) {
+  claim if succeeds { have_distinct_ids(schedule, delivery.replacements) }
+  claim if succeeds {
+    every name in delivery.series_abandoned { not delivery.series_ended_after.has(name) }
+  }
+
   promised_ids = schedule.map(promise => promise.id)
 
   // A promised match has a place of its own, so it can't also be a replacement.
@@ -268,11 +296,20 @@ fn check_names(schedule: [Promise], delivery: Delivery) {
   }
 }
 
-fn fate_of(contract: Contract, local: zone.Zone, promise: Promise, delivery: Delivery) -> Fate {
+fn fate_of(
+  contract: Contract,
+  local: zone.Zone,
+  promise: Promise,
+  owing: Obligation,
+  delivery: Delivery,
+) -> Fate {
   played = delivery.played.first_where(entry => entry.id == promise.id)
-    else return fate_if_unplayed(promise, delivery)
+    else return fate_if_unplayed(promise, owing, delivery)
   if delivery.canceled.has(promise.id) { fail Problem.played_and_canceled(promise.id) }
-  if obligation(promise, delivery) is :lapsed { fail Problem.played_after_series_ended(promise.id) }
+  if owing is :lapsed { fail Problem.played_after_series_ended(promise.id) }
+
+  // Its new kickoff is still to come, or it would have been played, and so be owed.
+  if owing is :undecided { return :if_needed }
 
   kickoff = local.to_local(played.kickoff else promise.kickoff)
   if kickoff.date > contract.last_day { return :lost }
@@ -282,22 +319,49 @@ fn fate_of(contract: Contract, local: zone.Zone, promise: Promise, delivery: Del
   )
 }
 
-fn fate_if_unplayed(promise: Promise, delivery: Delivery) -> Fate {
-  owing = obligation(promise, delivery)
-  if owing is :lapsed { return :not_needed }
-  if owing is :abandoned or delivery.canceled.has(promise.id) { return :lost }
-  if promise.kickoff > delivery.as_of { return :to_come }
-  if owing is :undecided { fail Problem.series_result_missing(promise.id) }
+fn fate_if_unplayed(promise: Promise, owing: Obligation, delivery: Delivery) -> Fate {
+  is_due = promise.kickoff <= delivery.as_of
+  match owing {
+    :owed => if is_due or delivery.canceled.has(promise.id) { :lost } else { :to_come }
+    :abandoned => :lost
+    :lapsed => :not_needed
 
-  :lost
+    // Being canceled decides nothing, since a league also cancels the games that it didn't need.
+    :undecided => if is_due { fail Problem.series_result_missing(promise.id) } else { :if_needed }
+  }
 }
 
 type Obligation = owed | abandoned | lapsed | undecided
 
-fn obligation(promise: Promise, delivery: Delivery) -> Obligation {
+// `reached` has the conditional games that have been played.
+fn obligation(promise: Promise, delivery: Delivery, reached: [SeriesGame]) -> Obligation {
   condition = promise.if_series_reaches else return :owed
   if delivery.series_abandoned.has(condition.series) { return :abandoned }
+  if delivery.series_ended_after.get(condition.series) is some(last_game) {
+    return if condition.game <= last_game { :owed } else { :lapsed }
+  }
 
-  last_game = delivery.series_ended_after.get(condition.series) else return :undecided
-  if condition.game <= last_game { :owed } else { :lapsed }
+  was_needed = has_kicked_off(promise, delivery)
+    or reached.any(later => later.series == condition.series and later.game > condition.game)
+  if was_needed { :owed } else { :undecided }
+}
+
+fn games_reached(schedule: [Promise], delivery: Delivery) -> List<SeriesGame> {
+  claim every game: SeriesGame {
+    result.has(game) == any promise in schedule {
+      promise.if_series_reaches == game and promise.has_been_played(delivery)
+    }
+  }
+
+  schedule.filter_map(promise => {
+    game = try promise.if_series_reaches
+    if has_kicked_off(promise, delivery) { game } else { none }
+  })
+}
+
+fn has_kicked_off(promise: Promise, delivery: Delivery) -> Bool {
+  claim result == promise.has_been_played(delivery)
+
+  delivery.played.first_where(entry => entry.id == promise.id) is some(played)
+    and (played.kickoff else promise.kickoff) <= delivery.as_of
 }

@@ -65,8 +65,32 @@ test "a conditional game of a series with no result has to be accounted for" {
   schedule = [playoff_game(5)]
   expect places(schedule, played([])) fails :series_result_missing("game5")
   expect places(schedule, played(["game5"]))[0].fate is :delivered(_)
-  expect places(schedule, Delivery { ..played([]), canceled: ["game5"] })[0].fate is :lost
-  expect places(schedule, Delivery { as_of: may_day("09:00"), played: [] })[0].fate is :to_come
+
+  canceled = Delivery { ..played([]), canceled: ["game5"] }
+  expect places(schedule, canceled) fails :series_result_missing("game5")
+  expect places(schedule, Delivery { as_of: may_day("09:00"), played: [] })[0].fate is :if_needed
+}
+
+test "an undecided game that's put off is neither overdue nor lost, even beyond the last day" {
+  kickoff = moment(each("2027-06-02T20:00:00Z", "9999-12-31T23:59:59Z"))
+  delivery = Delivery { ..played([]), played: [Played { id: "game5", kickoff }] }
+  expect places([playoff_game(5)], delivery)[0].fate is :if_needed
+}
+
+test "only a later game of the same series, once it's been played, shows that a game was needed" {
+  game5 = playoff_game(5)
+  other = Promise { ..playoff_game(6), id: "other" }
+  expect places([game5, other], played(["other"]))[0].fate is :lost
+
+  announced = Played { id: "other", kickoff: moment("2027-06-02T20:00:00Z") }
+  expect places([game5, other], Delivery {
+    ..played([]),
+    played: [announced],
+  }) fails :series_result_missing("game5")
+
+  (series, game) = each(("playoff", 4), ("playoff", 5), ("cup", 6))
+  unrelated = Promise { ..other, if_series_reaches: SeriesGame { series, game } }
+  expect places([game5, unrelated], played(["other"])) fails :series_result_missing("game5")
 }
 
 test "an abandoned series' games are lost unless they're listed as played, even before they're due" {

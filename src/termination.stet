@@ -120,7 +120,7 @@ fn is_kept(contract: Contract, minimum: Minimum, place: Place) -> Bool {
     :delivered(airing) => counts_toward(contract, minimum, place.promised.category, airing)
     :replaced(substitute) =>
       counts_toward(contract, minimum, place.promised.category, substitute.airing)
-    :to_come => is_promised(contract, minimum, place)
+    :to_come | :if_needed => is_promised(contract, minimum, place)
     :not_needed | :lost => false
   }
 }

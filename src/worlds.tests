@@ -134,7 +134,12 @@ pub fn random_terms(edit rng: random.Rng) -> World {
   }
 }
 
-fn random_fixture(edit rng: random.Rng, world: World, id: Str, conditional_percent: Int) -> Fixture {
+fn random_fixture(
+  edit rng: random.Rng,
+  world: World,
+  id: Str,
+  conditional_percent: Int,
+) -> Fixture {
   promised = random_game(edit rng, world)
   condition = Condition { series: rng.below(2), game: 1 + rng.below(4) }
   var one = Fixture {
@@ -161,7 +166,10 @@ fn random_fixture(edit rng: random.Rng, world: World, id: Str, conditional_perce
 // The model adds the minimums, since it takes the rules to say what a schedule can meet.
 pub fn random_season(edit rng: random.Rng, conditional_percent: Int) -> World {
   var world = random_terms(edit rng)
-  world.fixtures = List.filled_by(1 + rng.below(6), n => random_fixture(edit rng, world, "m{n}", conditional_percent))
+  world.fixtures = List.filled_by(
+    1 + rng.below(6),
+    n => random_fixture(edit rng, world, "m{n}", conditional_percent),
+  )
   for n in 0..rng.below(6) {
     accepted_for = world.fixtures.map(one => one.id).filter(_ => rng.below(4) > 0)
     world.extras.push(Extra { id: "x{n}", game: random_game(edit rng, world), accepted_for })
