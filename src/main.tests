@@ -180,3 +180,29 @@ test "a game is owed once a later game of its series has been played" with scena
     expect found.has("Loss 2,781,818.18") and found.has("Rebate 2,481,818.18")
   })
 }
+
+// The south derby is moved to a Sunday at 20:00, and a slot for Sunday nights is listed first.
+fn on_sunday_night(percent: Int) -> List<Text> {
+  slot = `{"name": "sunday night", "days": ["sun"], "from": "19:00", "until": "22:00", "percent": `
+    + "{percent}},"
+  write_file("c", contract.replace(`{"name": "prime",`, slot + `{"name": "prime",`))
+  rows(run_on(delivery.replace("2027-03-07T12:30", "2027-03-07T20:00")))
+}
+
+test "a derby is in prime time though an earlier slot of the same worth covers it" with scenarios {
+  with_example(() => {
+    found = on_sunday_night(100)
+    expect found.has("south-derby derby, prime derby, sunday night 0.00")
+    expect found.has("- prime-time derbies: met (2 counted, 2 required)")
+    expect found.has("Rebate 1,200,000.00") and found.has("Right to terminate: no")
+  })
+}
+
+test "a derby isn't in prime time if an earlier slot values it for less" with scenarios {
+  with_example(() => {
+    found = on_sunday_night(90)
+    expect found.has("south-derby derby, prime derby, sunday night 180,000.00")
+    expect found.has("- prime-time derbies: missed (1 counted, 2 required)")
+    expect found.has("Rebate 1,380,000.00") and found.has("Right to terminate: yes")
+  })
+}
