@@ -8,23 +8,33 @@ import ./placing { default_effort }
 import ./rebates { Statement, revalue }
 import ./seasons { Delivery, Place, Promise }
 import ./termination { Verdict }
-import ./worlds { Condition, Extra, Fixture, Game, Guarantee, World, minutes_per_day, some_of }
+import ./worlds {
+  Band, Condition, Extra, Fixture, Game, Guarantee, World, minutes_per_day, some_of,
+}
 
 // What the service gets in each fixture's place.
 type Lineup = List<Game?>
 
-fn World.band_of(self, game: Game) -> Int? {
+fn World.covers(self, band: Band, game: Game) -> Bool {
   minute = @local_minute(game.start)
   today = @day_of(game.start)
-  @bands.find_where(band => [today - 1, today].any(day => {
+  [today - 1, today].any(day => {
     opens = day * minutes_per_day + band.from_hour * 60
     band.days.has(day.floor_mod(7)) and opens <= minute < opens + band.hours * 60
-  }))
+  })
+}
+
+fn World.hour_percent(self, game: Game) -> Int {
+  @bands.first_where(band => @covers(band, game))?.percent else @other_percent
+}
+
+fn World.is_in_hours(self, band: Band, game: Game) -> Bool {
+  @covers(band, game) and @hour_percent(game) >= band.percent
 }
 
 fn World.worth(self, game: Game) -> Int {
-  for_hour = if @band_of(game) is some(band) { @bands[band].percent } else { @other_percent }
-  @classes[game.class].weight * for_hour * if game.is_exclusive { 10_000 } else { @shared_percent }
+  for_rights = if game.is_exclusive { 10_000 } else { @shared_percent }
+  @classes[game.class].weight * @hour_percent(game) * for_rights
 }
 
 fn World.is_equal(self, promised: Game, shown: Game) -> Bool {
@@ -75,7 +85,7 @@ fn World.may_place(self, extra: Extra, at: Int, lineup: Lineup) -> Bool {
 
 fn World.takes(self, guarantee: Guarantee, promised: Game, shown: Game) -> Bool {
   if guarantee.is_exclusive and not shown.is_exclusive { return false }
-  if guarantee.bands.size > 0 and not guarantee.bands.any(band => @band_of(shown) == band) {
+  if guarantee.bands.size > 0 and not guarantee.bands.any(at => @is_in_hours(@bands[at], shown)) {
     return false
   }
 
@@ -291,6 +301,29 @@ test "the order of the matches and replacements changes nothing" (seed: u64) {
   second = revalue(world.contract(), world.schedule(), world.delivery())
   expect first.places == second.places.sorted_by(place => place.id)
   expect first.settlement == second.settlement and first.termination == second.termination
+}
+
+// This doesn't use the model's rule for hours, so it would catch a mistake in both.
+test "a slot that's worth at least as much never takes a match out of a minimum's hours" (
+  seed: u64,
+) {
+  var rng = random.new(seed)
+  for _ in 0..20 {
+    var world = random_world(edit rng)
+    if world.bands.is_empty() { continue }
+
+    // Other worths could move a replacement to another place, and so change a tally.
+    world.extras = []
+    before = revalue(world.contract(), world.schedule(), world.delivery()).termination
+
+    best = world.bands.map(band => band.percent).max() else panic("no bands")
+    percent = max([best, 10_000][rng.below(2)], 1)  // At 0, the schedule could be worthless.
+    band = Band { ..worlds.random_band(edit rng), percent }
+    var contract = world.contract()
+    contract.slots.insert(rng.below(contract.slots.size), band.slot("new"))
+    after = revalue(contract, world.schedule(), world.delivery()).termination
+    for at, tally in before.minimums { expect after.minimums[at].counted >= tally.counted }
+  }
 }
 
 // Returns none if the search can't settle the season with this effort.

@@ -98,6 +98,15 @@ pub fn random_game(edit rng: random.Rng, world: World) -> Game {
   }
 }
 
+pub fn random_band(edit rng: random.Rng) -> Band {
+  Band {
+    days: some_of(edit rng, 7, 80),
+    from_hour: rng.below(24),
+    hours: 1 + rng.below(24),
+    percent: random_percent(edit rng),
+  }
+}
+
 // A contract with no minimums and no matches yet.
 pub fn random_terms(edit rng: random.Rng) -> World {
   largest_bill = [10, 100_000, 1_000_000_000_000][rng.below(3)]
@@ -108,12 +117,7 @@ pub fn random_terms(edit rng: random.Rng) -> World {
       is_final: rng.below(3) == 0,
       equals: some_of(edit rng, 4, 25),
     }),
-    bands: List.filled_by(rng.below(4), _ => Band {
-      days: some_of(edit rng, 7, 80),
-      from_hour: rng.below(24),
-      hours: 1 + rng.below(24),
-      percent: random_percent(edit rng),
-    }),
+    bands: List.filled_by(rng.below(4), _ => random_band(edit rng)),
     other_percent: random_percent(edit rng),
     shared_percent: random_percent(edit rng),
     bills: List.filled_by(1 + rng.below(4), _ => Bill {
@@ -233,7 +237,7 @@ fn Class.category(self) -> Category {
   }
 }
 
-fn Band.slot(self, name: Str) -> Slot {
+pub fn Band.slot(self, name: Str) -> Slot {
   Slot {
     name,
     days: @days.map(day => Weekday.all[day]),
