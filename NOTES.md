@@ -7,7 +7,6 @@ The brief doesn't settle these. Each has the answer that the program gives today
 - **Who chooses a replacement's place, if it was accepted for several?** The program does, in the league's favor: minimums first, and then the most credit. Minimums come first even if the loss then passes the limit, so that the league pays more and the service may still terminate.
 - **May a rebate be given before the best placing is known?** Yes, if some rebate is due under any placing and the right to terminate isn't in doubt. It's that of the best placing found, so it may be too high, and the statement says how low the loss could be. With a minimum for each club, the loss was at most 8% above that on trial seasons of 380 or 1,230 matches, but up to 38% on ones of 2,430 with 900 or more lost. The alternative is to refuse such a season.
 - **Which minimums are missed, if they can't all be met?** Those that the placing with the most credit misses. So a statement can show one as missed that could have been met by itself, though the right to terminate is sound.
-- **Is a match in prime time if an earlier slot covers it too?** No, it's in the first slot alone. So a derby that's moved from "prime" to an overlapping "Sunday night" can miss a prime-time minimum with no loss at all, unless the minimum names both.
 
 ## Rules that must always hold
 1. One delivered match fills at most one promised place.
@@ -20,6 +19,7 @@ The brief doesn't settle these. Each has the answer that the program gives today
 8. A search for the replacements' places that's cut short never decides the right to terminate, or whether a rebate is due. If either is in doubt, the season is refused.
 9. The loss is the fee's share of the worth that wasn't delivered. No replacement is credited beyond its own worth, or its place's.
 10. A conditional game causes no loss and no missed minimum until the records show that it was needed, or that its series was abandoned.
+11. A slot that's worth at least as much never takes a match out of a minimum's hours.
 
 ## Other rules
 - A conditional game is *undecided* unless its series has an end on record, or is abandoned, or it or a later game of that series has been played. That means listed in `played`, with a kickoff at or before `as_of`. A later game is one with a higher number.
@@ -34,6 +34,7 @@ The brief doesn't settle these. Each has the answer that the program gives today
 - A replacement only fills a lost place, and can't top up a downgraded match.
 - Equality runs one way and doesn't chain: only the categories in a final's own `equals` can replace it.
 - A slot includes its start and not its end. One that runs past midnight belongs to the day it opened, one whose ends are the same lasts a whole day, and one with an empty list of days never opens.
+- Where slots overlap, a minimum's hours are judged alike for promises, played matches and replacements. The statement names only the first covering slot, so a match that's moved within it reads "as promised", even if it leaves another slot that a minimum names.
 - A minimum counts the promised places of its categories, if what fills each is of those categories or the place's equal, and meets its hours and exclusivity. So a derby in a regular match's place doesn't count as a derby.
 - A series that ends early lowers a minimum only as far as it puts it out of reach. Its unneeded games keep their share of the fee.
 - A loss has to pass the tolerance or the loss limit, and not just reach it. The limit applies to the loss before the tolerance.

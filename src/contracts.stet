@@ -50,7 +50,7 @@ pub data Contract is Json {
   categories: Map<Text, Category>,
   last_day: time.Date,             // A match that is put off beyond this day is lost.
   time_zone: Text,                 // the IANA name of the zone that dates and slots are in
-  slots: List<Slot>,               // The first one that covers a kickoff applies.
+  slots: List<Slot>,               // The first one that covers a kickoff values it.
   other_hours_percent: Percent,    // how much of its weight a match is worth outside every slot
   non_exclusive_percent: Percent,  // how much of its value a match keeps if others may show it
   tolerance: Tolerance,
@@ -59,7 +59,13 @@ pub data Contract is Json {
 }
 
 // A match as the contract sees it, whether promised or delivered.
-pub data Airing { category: Text, slot: Text?, is_exclusive: Bool, points: Points }
+pub data Airing {
+  category: Text,
+  slot: Text?,       // the slot that values it
+  hours: Set<Text>,  // the slots that it counts as being in, for a minimum
+  is_exclusive: Bool,
+  points: Points,
+}
 
 pub fn Contract.validate(self) {
   billed = @installments.sum(installment => i128(installment.amount.units))
@@ -87,6 +93,18 @@ pub fn Contract.load_zone(self) -> zone.Zone {
   tzdata.load(@time_zone) else fail Problem.unknown_time_zone(@time_zone)
 }
 
+// Whether the named slot covers the kickoff, and the match isn't valued below that slot.
+spec fn is_in_hours(
+  slots: [Slot],
+  name: Text,
+  kickoff: zone.LocalTime,
+  valued_at: Percent,
+) -> Bool {
+  any slot in slots {
+    slot.name == name and slot.is_open_at(kickoff) and valued_at >= slot.percent
+  }
+}
+
 // Whether this is what the contract makes of a match of that category, hour and exclusivity.
 pub spec fn Airing.describes(
   self,
@@ -103,9 +121,14 @@ pub spec fn Airing.describes(
   @category == category
     and @is_exclusive == is_exclusive
     and if contract.slots.find_where(slot => slot.is_open_at(kickoff)) is some(at) {
-      @slot == contract.slots[at].name and @points == weighted * contract.slots[at].percent.units
+      first = contract.slots[at]
+      @slot == first.name and @points == weighted * first.percent.units and every name: Text {
+        @hours.has(name) == is_in_hours(contract.slots, name, kickoff, first.percent)
+      }
     } else {
-      @slot is none and @points == weighted * contract.other_hours_percent.units
+      @slot is none
+        and @hours.is_empty()
+        and @points == weighted * contract.other_hours_percent.units
     }
 }
 
@@ -113,12 +136,39 @@ pub fn Contract.value(self, category: Str, kickoff: zone.LocalTime, is_exclusive
   claim succeeds == @categories.has(category)
   claim if succeeds { result.describes(self, category, kickoff, is_exclusive) }
 
+  // Only a slot that's worth less can take a match out of another's hours.
+  claim if succeeds {
+    every named in @slots {
+      if named.is_open_at(kickoff) and not result.hours.has(named.name) {
+        any other in @slots { other.is_open_at(kickoff) and other.percent < named.percent }
+      }
+    }
+  }
+
   terms = @categories.get(category) else fail Problem.unknown(:category, category)
   slot = @slots.first_where(band => band.covers(kickoff))
   for_hour: Percent = slot?.percent else @other_hours_percent
   for_rights: Percent = if is_exclusive { 100 } else { @non_exclusive_percent }
   points = terms.weight.units * for_hour.units * for_rights.units
-  Airing { category, slot: slot?.name, is_exclusive, points }
+  hours = hours_met(@slots, kickoff, for_hour)
+  Airing { category, slot: slot?.name, hours, is_exclusive, points }
+}
+
+fn hours_met(slots: [Slot], kickoff: zone.LocalTime, valued_at: Percent) -> Set<Text> {
+  claim every name: Text {
+    result.has(name) == is_in_hours(slots, name, kickoff, valued_at)
+  }
+
+  var names = Set<Text>()
+  for at, slot in slots {
+    invariant every name: Text {
+      names.has(name) == is_in_hours(slots[..at], name, kickoff, valued_at)
+    }
+
+    if slot.covers(kickoff) and slot.percent <= valued_at { names.add(slot.name) }
+  }
+
+  names
 }
 
 // This only runs one way: a super cup may equal a final without a final equaling a super cup.

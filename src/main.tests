@@ -206,3 +206,13 @@ test "a derby isn't in prime time if an earlier slot values it for less" with sc
     expect found.has("Rebate 1,380,000.00") and found.has("Right to terminate: yes")
   })
 }
+
+test "a match that's moved within its slot is as promised, whatever other slots cover it"
+    with scenarios {
+  with_example(() => {
+    late = `{"name": "late", "from": "21:00", "until": "23:00", "percent": 60},`
+    write_file("c", contract.replace(`{"name": "weekend",`, late + `{"name": "weekend",`))
+    moved = delivery.replace(`"round-1"`, `"round-1", "kickoff": "2026-09-05T21:30:00+01:00"`)
+    expect run_on(moved) == CommandResult { stdout: statement }
+  })
+}

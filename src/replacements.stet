@@ -48,13 +48,13 @@ pub spec fn uses_each_once(places: [Place]) -> Bool {
 
 // The place is as it was, or has been filled by one of the offers that may fill it.
 pub spec fn comes_from(place: Place, before: Place, contract: Contract, offers: [Offer]) -> Bool {
-  :replaced(substitute) = place.fate else return place == before
+  :replaced(substitute) = place.fate else return identical(place, before)
   place.id == before.id
-    and place.promised == before.promised
+    and identical(place.promised, before.promised)
     and before.fate is :lost
     and any offer in offers {
       offer.id == substitute.id
-        and offer.airing == substitute.airing
+        and identical(offer.airing, substitute.airing)
         and offer.may_fill(before, contract)
     }
 }

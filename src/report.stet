@@ -41,13 +41,22 @@ fn matches(statement: Statement) -> Text {
 
 fn outcome(place: Place) -> Text {
   match place.fate {
-    :delivered(airing) => if airing == place.promised { "as promised" } else { describe(airing) }
+    :delivered(airing) => if has_same_terms(airing, place.promised) {
+      "as promised"
+    } else {
+      describe(airing)
+    }
     :replaced(substitute) => "by {substitute.id}: {describe(substitute.airing)}"
     :to_come => "still to come"
     :if_needed => "if needed"
     :not_needed => "not needed"
     :lost => "lost"
   }
+}
+
+// Other slots that cover the kickoff don't count here, since the statement doesn't name them.
+fn has_same_terms(airing: Airing, promised: Airing) -> Bool {
+  airing.slot == promised.slot and airing.is_exclusive == promised.is_exclusive
 }
 
 fn describe(airing: Airing) -> Text {

@@ -155,7 +155,7 @@ pub spec fn Delivery.is_as_promised(self, schedule: [Promise]) -> Bool {
 
 pub spec fn Place.is_intact(self) -> Bool {
   @fate is :not_needed | :if_needed | :to_come
-    or (@fate is :delivered(airing) and airing == @promised)
+    or (@fate is :delivered(airing) and identical(airing, @promised))
 }
 
 // Whether this is the promise's place, with the fate and the worth that the records give it. A

@@ -21,7 +21,9 @@ spec fn qualifies(contract: Contract, minimum: Minimum, place: Place, airing: Ai
   promised = place.promised.category
   is_equal = contract.categories.get(promised) is some(terms) and terms.equals.has(airing.category)
   (if minimum.exclusive_only { airing.is_exclusive })
-    and (if minimum.slots.size > 0 { airing.slot is some(name) and minimum.slots.has(name) })
+    and (if minimum.slots.size > 0 {
+      any name in minimum.slots { airing.hours.has(name) }
+    })
     and if minimum.categories.size > 0 {
       minimum.categories.has(promised) and (minimum.categories.has(airing.category) or is_equal)
     }
@@ -131,6 +133,6 @@ pub fn counts_toward(contract: Contract, minimum: Minimum, promised: Str, airing
     minimum.categories.has(airing.category) or contract.accepts_as_equal(promised, airing.category)
   has_category =
     minimum.categories.is_empty() or (minimum.categories.has(promised) and is_like_for_like)
-  has_hour = minimum.slots.is_empty() or (airing.slot is some(slot) and minimum.slots.has(slot))
+  has_hour = minimum.slots.is_empty() or minimum.slots.any(slot => airing.hours.has(slot))
   has_category and has_hour and (airing.is_exclusive or not minimum.exclusive_only)
 }

@@ -22,6 +22,22 @@ test "a minimum counts only the matches that meet its terms" {
   expect is_missed_by(Minimum { ..prime, exclusive_only: true }, shared)
 }
 
+// At 20:00, the sample contract's "prime" values a match at 100%, and "day" (80%) covers it too.
+test "a promise, a played match and a replacement are each in the hours of a lesser slot" {
+  by_day = Minimum { name: "day", count: 3, slots: ["day"] }
+  matinee = Promise { ..promise("moved", "derby"), kickoff: may_day("15:00") }
+  schedule = [promise("to come", "derby"), matinee, promise("lost", "derby")]
+  delivery = Delivery {
+    as_of: may_day("09:00"),
+    played: [Played { id: "moved", kickoff: may_day("20:00") }],
+    canceled: ["lost"],
+    replacements: [samples.offer("x", "derby")],
+  }
+
+  expect verdict(by_day, schedule, delivery).minimums
+    == [Tally { name: "day", required: 3, counted: 3 }]
+}
+
 test "in mid-season, a minimum is missed only once too many matches are canceled" {
   derbies = [promise("a", "derby"), promise("b", "derby")]
   early = Delivery { as_of: may_day("09:00"), played: [], canceled: ["a"] }
