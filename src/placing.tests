@@ -55,6 +55,10 @@ fn cut_short(contract: Contract) -> Statement {
   ten_derbies(Contract { ..contract, minimums: [in_prime_time(5, "derby")] }, 0)
 }
 
+test "a rebate isn't given on a loss that's far above the least that it could be" {
+  expect cut_short(samples.contract()) fails _
+}
+
 test "a statement says when the search was cut short" {
   statement = cut_short(samples.contract())
   expect not statement.is_placing_optimal and statement.loss == 350 and statement.least_loss == 200
