@@ -129,6 +129,9 @@ pub fn revalue(
       and if result.is_placing_optimal { result.least_loss == result.loss }
   }
 
+  // Nor does it give a rebate on a loss that's more than a tenth above the least that it could be.
+  claim if succeeds and result.rebate > 0 { 10 * result.loss.units <= 11 * result.least_loss.units }
+
   contract.validate()
   local = contract.load_zone()
   var places = seasons.find_places(contract, local, schedule, delivery)
