@@ -5,7 +5,6 @@ The brief doesn't settle these. Each has the answer that the program gives today
 - **Does a missed minimum cost money too?** No. It gives the right to terminate, with no notice or cure period. Losses earn a rebate whether or not the minimums are met.
 - **Does a final's equal earn full credit?** It earns its own weight, so a lighter equal leaves a loss. Another event of the final's own category is always an equal.
 - **Who chooses a replacement's place, if it was accepted for several?** The program does, in the league's favor: minimums first, and then the most credit. Minimums come first even if the loss then passes the limit, so that the league pays more and the service may still terminate.
-- **May a rebate be given before the best placing is known?** Yes, if some rebate is due under any placing and the right to terminate isn't in doubt. It's that of the best placing found, so it may be too high, and the statement says how low the loss could be. With a minimum for each club, the loss was at most 8% above that on trial seasons of 380 or 1,230 matches, but up to 38% on ones of 2,430 with 900 or more lost. The alternative is to refuse such a season.
 - **Which minimums are missed, if they can't all be met?** Those that the placing with the most credit misses. So a statement can show one as missed that could have been met by itself, though the right to terminate is sound.
 
 ## Rules that must always hold
@@ -20,6 +19,7 @@ The brief doesn't settle these. Each has the answer that the program gives today
 9. The loss is the fee's share of the worth that wasn't delivered. No replacement is credited beyond its own worth, or its place's.
 10. A conditional game causes no loss and no missed minimum until the records show that it was needed, or that its series was abandoned.
 11. A slot that's worth at least as much never takes a match out of a minimum's hours.
+12. No statement with a rebate has a loss more than a tenth above its `least_loss`.
 
 ## Other rules
 - A conditional game is *undecided* unless its series has an end on record, or is abandoned, or it or a later game of that series has been played. That means listed in `played`, with a kickoff at or before `as_of`. A later game is one with a higher number.
@@ -39,6 +39,7 @@ The brief doesn't settle these. Each has the answer that the program gives today
 - A series that ends early lowers a minimum only as far as it puts it out of reach. Its unneeded games keep their share of the fee.
 - A loss has to pass the tolerance or the loss limit, and not just reach it. The limit applies to the loss before the tolerance.
 - The total loss, the tolerance and the limit are each rounded once, to the cent, with half a cent going up. Odd cents of a split go to the largest remainders, and then to the earliest listed.
+- A loss may be exactly a tenth above `least_loss`, and any way above it if there's no rebate. A rebate counts here even if it has already been received. If the tolerance lies between the two figures, the season is refused as too close to call, whatever the gap.
 - Ids and the minimums' names, and not the order of the input, settle a tie between placings, and which one a search that's cut short finds.
 - A replacement that can fill no place, such as one that the service turned down, is listed as not credited and changes nothing else.
 - An installment that's due on the day of the valuation, or earlier, is taken as paid.

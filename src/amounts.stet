@@ -6,6 +6,9 @@ pub type Money = Amount where it >= 0, "can't be negative"
 pub type Percentage = Decimal(2)
 pub type Percent = Percentage where 0 <= it <= 100, "must be from 0 to 100"
 
+// An amount, written out for people.
+pub fn money(amount: Amount) -> Text { amount.text().with_commas() }
+
 // Returns `part / whole` of an amount, to the nearest cent. Half a cent rounds up.
 pub fn share_of(amount: Money, part: Int, whole: Int) -> Money {
   require 0 <= part <= whole, whole > 0

@@ -329,10 +329,14 @@ test "a slot that's worth at least as much never takes a match out of a minimum'
 // Returns none if the search can't settle the season with this effort.
 fn World.statement(self, effort: Size) -> Statement? {
   revalue(@contract(), @schedule(), @delivery(), effort) catch :loss_too_close_to_call
+      | :loss_far_above_floor(_, _)
       | :replacements_too_entangled {
     none
   }
 }
+
+// The same season with no rebate due, so that a loss far above its floor still gets a statement.
+fn World.tolerant(self) -> World { World { ..self, tolerance: 10_000 } }
 
 // Draws a season whose minimums ask for about all that one arbitrary placing gives, and change the
 // loss or are out of reach. The library picks those out, since the model is too slow to.
@@ -370,18 +374,32 @@ test "minimums that compete with the credit get the model's placing" (seed: u64)
   expect statement.is_placing_optimal and world.expect_figures(statement) == world.best_possible()
 }
 
+// Draws one that the search can't finish with no effort.
+fn hard_world(edit rng: random.Rng) -> World {
+  loop {
+    world = contested_world(edit rng)
+    if world.statement(0)?.is_placing_optimal != true { return world }
+  }
+}
+
 test "a search that's cut short gives the model's verdict, and a range around its loss" (
   seed: u64,
 ) {
-  var rng = random.new(seed), world = contested_world(edit rng)
-  while world.statement(0)?.is_placing_optimal == true { world = contested_world(edit rng) }
-
+  var rng = random.new(seed)
+  world = hard_world(edit rng)
   (is_broken, lost) = world.best_possible()
   loss = world.cents(lost, world.whole_worth())
 
   // The best placing is only just inside one of these lines, or only just outside.
   near = Int(min(10_000 * i128(lost) / world.whole_worth() + rng.below(2), 10_000))
-  for lines in [world, World { ..world, limit: near }, World { ..world, tolerance: near }] {
+  limited = World { ..world, limit: near }
+  for lines in [
+    world,
+    world.tolerant(),
+    limited,
+    limited.tolerant(),
+    World { ..world, tolerance: near },
+  ] {
     for effort in [0, 300, 600, 1_200, 5_000] {
       statement = lines.statement(effort) else continue
       expect lines.expect_figures(statement).0 == is_broken
@@ -391,6 +409,26 @@ test "a search that's cut short gives the model's verdict, and a range around it
     }
 
     expect lines.statement(default_effort)?.loss.units == loss
+  }
+}
+
+test "a rebate is refused if the loss is over a tenth above its floor, and only then" (seed: u64) {
+  var rng = random.new(seed)
+  world = World { ..hard_world(edit rng), tolerance: 0, limit: none }
+  for effort in [0, 300, 1_200] {
+    Statement { loss, least_loss, .. } = world.tolerant().statement(effort) else continue
+    if least_loss == 0 { continue }  // It isn't known whether a rebate is due.
+
+    if loss.units - least_loss.units > least_loss.units / 10 {
+      expect revalue(
+        world.contract(),
+        world.schedule(),
+        world.delivery(),
+        effort,
+      ) fails :loss_far_above_floor(loss, least_loss)
+    } else {
+      expect world.statement(effort)?.rebate == loss
+    }
   }
 }
 
@@ -420,9 +458,19 @@ data Outcome { places: List<Place>, least_loss: Money, settlement: Settlement, v
 
 // Returns none if the search can't settle the season with this effort.
 fn outcome(contract: Contract, schedule: [Promise], delivery: Delivery, effort: Size) -> Outcome? {
-  statement = revalue(contract, schedule, delivery, effort) catch :loss_too_close_to_call
-      | :replacements_too_entangled {
-    return none
+  statement = revalue(contract, schedule, delivery, effort) catch problem {
+    match problem {
+      :loss_too_close_to_call | :replacements_too_entangled => return none
+
+      // With no rebate due, there's still a placing to compare.
+      :loss_far_above_floor(_, _) => return outcome(
+        Contract { ..contract, tolerance: :threshold(100) },
+        schedule,
+        delivery,
+        effort,
+      )
+      else => fail problem
+    }
   }
 
   var verdict = statement.termination

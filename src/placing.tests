@@ -56,32 +56,46 @@ fn cut_short(contract: Contract) -> Statement {
 }
 
 test "a rebate isn't given on a loss that's far above the least that it could be" {
-  expect cut_short(samples.contract()) fails _
+  contract = Contract { ..samples.contract(), terminate_above_percent: each(none, 25) }
+  expect cut_short(contract) fails :loss_far_above_floor(350, 200)
+  expect cut_short(Contract {
+    ..contract,
+    non_exclusive_percent: 75.99,
+  }) fails :loss_far_above_floor(220.05, 200)
+
+  expect "{Problem.loss_far_above_floor(15_955_541.83, 9_561_593.08)}"
+    == "the best placing found loses 15,955,541.83, which is more than a tenth above the floor of "
+      + "9,561,593.08: say what each replacement is for"
 }
 
+// Shared matches keep more under this, so the first placing loses 22%: exactly a tenth above 20%.
+fn narrow_gap() -> Contract { Contract { ..samples.contract(), non_exclusive_percent: 76 } }
+
 test "a statement says when the search was cut short" {
-  statement = cut_short(samples.contract())
-  expect not statement.is_placing_optimal and statement.loss == 350 and statement.least_loss == 200
+  statement = cut_short(narrow_gap())
+  expect not statement.is_placing_optimal and statement.loss == 220 and statement.least_loss == 200
   expect report.text(statement)
     .contains("Too many placings to try them all: another may cut the loss, to 200.00 at best.\n")
 }
 
 test "a search that's cut short gives a verdict only if no placing could change it" {
-  limited = Contract { ..samples.contract(), terminate_above_percent: 19.99 }
+  limited = Contract { ..narrow_gap(), terminate_above_percent: 19.99 }
   expect cut_short(limited).termination.may_terminate
   expect not cut_short(Contract {
     ..limited,
-    terminate_above_percent: 35,
+    terminate_above_percent: 22,
   }).termination.may_terminate
 
-  between = Contract { ..limited, terminate_above_percent: each(20, 34.99) }
+  between = Contract { ..limited, terminate_above_percent: each(20, 21.99) }
   expect cut_short(between) fails :loss_too_close_to_call
 }
 
 test "a search that's cut short gives a rebate only if every placing would" {
-  tolerant = Contract { ..samples.contract(), tolerance: :threshold(19.99) }
-  expect cut_short(tolerant).rebate == 350
-  expect cut_short(Contract { ..tolerant, tolerance: :threshold(35) }).rebate == 0
+  expect cut_short(Contract { ..narrow_gap(), tolerance: :threshold(19.99) }).rebate == 220
+
+  // Where there's no rebate, the loss may be any way above its floor.
+  tolerant = Contract { ..samples.contract(), tolerance: :threshold(35) }
+  expect cut_short(tolerant).rebate == 0 and cut_short(tolerant).loss == 350
 
   between = Contract { ..tolerant, tolerance: each(:threshold(20), :deductible(34.99)) }
   expect cut_short(between) fails :loss_too_close_to_call

@@ -1,5 +1,6 @@
 // The reasons that a season can't be valued. Each is a mistake or a gap in the input, where a guess
 // would move money.
+import ./amounts { Money, money }
 
 pub type Kind = category | slot | day | minimum | event | series
 
@@ -18,6 +19,7 @@ pub type Problem =
   | weights_too_large
   | replacements_too_entangled
   | loss_too_close_to_call
+  | loss_far_above_floor(loss: Money, least_loss: Money)
 
 pub Problem is Shown {
   fn text(self) -> Text {
@@ -44,6 +46,9 @@ pub Problem is Shown {
       :loss_too_close_to_call =>
         "there are too many ways to place the replacements to tell whether the loss passes the "
           + "tolerance or the limit: say what each is for"
+      :loss_far_above_floor(loss, least_loss) =>
+        "the best placing found loses {money(loss)}, which is more than a tenth above "
+          + "the floor of {money(least_loss)}: say what each replacement is for"
     }
   }
 }

@@ -152,6 +152,11 @@ pub fn revalue(
 
   Loss { total: loss, parts, least: least_loss } =
     losses.price(contract.fee, places, chosen.headroom)
+  is_surely_due = after_tolerance(least_loss, contract.fee, contract.tolerance) > 0
+  if is_surely_due and is_far_above(loss, least_loss) {
+    fail Problem.loss_far_above_floor(loss, least_loss)
+  }
+
   if not have_same_outcome(contract, least_loss, loss) { fail Problem.loss_too_close_to_call }
 
   rebate = after_tolerance(loss, contract.fee, contract.tolerance)
@@ -169,6 +174,11 @@ pub fn revalue(
     settlement: payments.settle(rebate, delivery.rebate_received, contract.installments, today),
     termination: termination.judge(contract, places, loss),
   }
+}
+
+// Whether a loss is more than a tenth above its floor.
+fn is_far_above(loss: Money, floor: Money) -> Bool {
+  10 * i128(loss.units) > 11 * i128(floor.units)
 }
 
 // Whether two losses are on the same side of the tolerance, and of the limit.

@@ -20,6 +20,12 @@ test "a loss has to pass the tolerance, and not just reach it" {
   expect after_tolerance(50.01, 1000, :threshold(5)) == 50.01
 }
 
+test "a loss may be exactly a tenth above its floor, and not a cent more" {
+  expect not is_far_above(220, 200) and is_far_above(220.01, 200)
+  expect not is_far_above(0, 0) and is_far_above(0.01, 0)
+  expect is_far_above(90_000_000_000_000_000, 80_000_000_000_000_000)
+}
+
 test "a series that ends early doesn't raise the price of another loss" {
   games = [promise("d", "derby"), playoff_game(5)]
   swept = Delivery { ..played([]), series_ended_after: Map.of_pairs([("playoff", 4)]) }

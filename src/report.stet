@@ -1,7 +1,7 @@
 // A statement, written out for people.
 import printf
 import unicode { format_table }
-import ./amounts { Amount }
+import ./amounts { money }
 import ./contracts { Airing }
 import ./payments { Settlement }
 import ./rebates { Statement }
@@ -110,5 +110,3 @@ fn verdict(found: Verdict) -> Text {
 
   section
 }
-
-fn money(amount: Amount) -> Text { amount.text().with_commas() }
