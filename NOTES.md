@@ -1,11 +1,8 @@
 # Notes
 
 ## Open questions for the owner
-The brief doesn't settle these. Each has the answer that the program gives today.
-- **Does a missed minimum cost money too?** No. It gives the right to terminate, with no notice or cure period. Losses earn a rebate whether or not the minimums are met.
-- **Does a final's equal earn full credit?** It earns its own weight, so a lighter equal leaves a loss. Another event of the final's own category is always an equal.
-- **Who chooses a replacement's place, if it was accepted for several?** The program does, in the league's favor: minimums first, and then the most credit. Minimums come first even if the loss then passes the limit, so that the league pays more and the service may still terminate.
-- **Which minimums are missed, if they can't all be met?** Those that the placing with the most credit misses. So a statement can show one as missed that could have been met by itself, though the right to terminate is sound.
+The brief and the tickets don't settle this. It has the answer that the program gives today.
+- **Can two promises be the same game of a series?** The schedule may give them the same number, and playing one doesn't show that the other was needed. The other stays undecided until a later game is played, or the series ends or is abandoned.
 
 ## Rules that must always hold
 1. One delivered match fills at most one promised place.
@@ -22,20 +19,25 @@ The brief doesn't settle these. Each has the answer that the program gives today
 12. No statement with a rebate has a loss more than a tenth above its `least_loss`.
 
 ## Other rules
-- A conditional game is *undecided* unless its series has an end on record, or is abandoned, or it or a later game of that series has been played. That means listed in `played`, with a kickoff at or before `as_of`. A later game is one with a higher number.
+- A conditional game is *undecided* unless its series has an end on record, or is abandoned, or it or a later game of that series has been played. That means listed in `played`, with a kickoff at or before `as_of`.
 - Until its kickoff (the new one, if it has one), an undecided game reads "if needed". Even if it's moved, shared or canceled, it loses nothing, takes no replacement, and counts toward the minimums as promised. Once that kickoff has come, the season is refused.
 - A game that a later played game shows was needed is owed like any other match.
 - A match that's owed, and isn't listed as played, is lost once its kickoff has come, or once it's listed as canceled. A conditional game of an abandoned series is lost at once.
 - Announced dates count, except for undecided games. A match or an accepted replacement with a kickoff after `as_of` is valued as announced, and counts toward the minimums. If it falls through, value the season again.
 - A played match whose `kickoff` is null was played as promised. One that's put off with no new date belongs in `canceled`.
 - A game that its series reached is still to come until its kickoff, even if the series' end is already on record.
-- A promised match that's put off beyond the last day is lost. A replacement that the service accepted may be on any day.
+- A promised match that's put off beyond the last day is lost, unless it's an undecided game. A replacement that the service accepted may be on any day.
 - A match that's better than promised doesn't offset another. Within one match, a better hour does offset lost exclusivity.
+- If a replacement was accepted for several places, the program chooses: minimums first, and then the most credit. Minimums come first even if the loss then passes the limit.
+- If the minimums can't all be met, the placing with the most credit says which are missed. So a statement can show one as missed that could have been met by itself.
+- A season that's too entangled for the search to tell whether its minimums can be met is refused. The very largest seasons may take minutes.
 - A replacement only fills a lost place, and can't top up a downgraded match.
+- A final's equal earns its own weight, so a lighter equal leaves a loss. Another event of the final's own category is always an equal.
 - Equality runs one way and doesn't chain: only the categories in a final's own `equals` can replace it.
 - A slot includes its start and not its end. One that runs past midnight belongs to the day it opened, one whose ends are the same lasts a whole day, and one with an empty list of days never opens.
 - Where slots overlap, a minimum's hours are judged alike for promises, played matches and replacements. The statement names only the first covering slot, so a match that's moved within it reads "as promised", even if it leaves another slot that a minimum names.
 - A minimum counts the promised places of its categories, if what fills each is of those categories or the place's equal, and meets its hours and exclusivity. So a derby in a regular match's place doesn't count as a derby.
+- A missed minimum costs no money. It gives the right to terminate, with no notice or cure period. Losses earn a rebate whether or not the minimums are met.
 - A series that ends early lowers a minimum only as far as it puts it out of reach. Its unneeded games keep their share of the fee.
 - A loss has to pass the tolerance or the loss limit, and not just reach it. The limit applies to the loss before the tolerance.
 - The total loss, the tolerance and the limit are each rounded once, to the cent, with half a cent going up. Odd cents of a split go to the largest remainders, and then to the earliest listed.
