@@ -1,8 +1,8 @@
 # Notes
 
 ## Open questions for the owner
-The brief and the tickets don't settle this. It has the answer that the program gives today.
-- **Can two promises be the same game of a series?** The schedule may give them the same number, and playing one doesn't show that the other was needed. The other stays undecided until a later game is played, or the series ends or is abandoned.
+This has the answer that the program gives today, which follows the ticket.
+- **Should the tolerance apply to a loss on a match that's after a notice's end?** Such a match is handed back in full if the league leaves it alone. If the league cancels or downgrades it, that worth is a loss instead, and the tolerance applies. So the league can earn more, by up to the tolerance, by canceling a match that the service would never have shown.
 
 ## Rules that must always hold
 1. One delivered match fills at most one promised place.
@@ -10,16 +10,20 @@ The brief and the tickets don't settle this. It has the answer that the program 
 3. A game that wasn't needed, because its series ended early, earns no rebate.
 4. A season that's delivered as promised earns no rebate and no right to terminate.
 5. A loss within the tolerance earns no rebate. The rebate is never more than the loss, and the loss is never more than the fee.
-6. Every cent of the rebate reaches the service exactly once, and no installment goes below zero. The remaining installments share it in proportion, and only what they can't absorb is refunded.
+6. Every cent of the rebate reaches the service exactly once, and no installment goes below zero. The remaining installments share it in proportion, and only what they can't absorb is refunded. Once a notice has ended the contract, the final account's balance is the only thing to pay.
 7. The right to terminate arises when a minimum count is missed or the loss passes the agreed limit, and at no other time.
 8. A search for the replacements' places that's cut short never decides the right to terminate, or whether a rebate is due. If either is in doubt, the season is refused.
 9. The loss is the fee's share of the worth that wasn't delivered. No replacement is credited beyond its own worth, or its place's.
 10. A conditional game causes no loss and no missed minimum until the records show that it was needed, or that its series was abandoned.
 11. A slot that's worth at least as much never takes a match out of a minimum's hours.
 12. No statement with a rebate has a loss more than a tenth above its `least_loss`.
+13. The service never pays for what it hands back, and no worth is both lost and handed back.
+14. Earned, the final rebate and what's handed back add up to the fee, and none is negative.
+15. A notice ends the contract only if the right to terminate stands at the end.
 
 ## Other rules
 - A conditional game is *undecided* unless its series has an end on record, or is abandoned, or it or a later game of that series has been played. That means listed in `played`, with a kickoff at or before `as_of`.
+- Two promises may be the same game of a series, and playing one doesn't settle the other.
 - Until its kickoff (the new one, if it has one), an undecided game reads "if needed". Even if it's moved, shared or canceled, it loses nothing, takes no replacement, and counts toward the minimums as promised. Once that kickoff has come, the season is refused.
 - A game that a later played game shows was needed is owed like any other match.
 - A match that's owed, and isn't listed as played, is lost once its kickoff has come, or once it's listed as canceled. A conditional game of an abandoned series is lost at once.
@@ -37,7 +41,7 @@ The brief and the tickets don't settle this. It has the answer that the program 
 - A slot includes its start and not its end. One that runs past midnight belongs to the day it opened, one whose ends are the same lasts a whole day, and one with an empty list of days never opens.
 - Where slots overlap, a minimum's hours are judged alike for promises, played matches and replacements. The statement names only the first covering slot, so a match that's moved within it reads "as promised", even if it leaves another slot that a minimum names.
 - A minimum counts the promised places of its categories, if what fills each is of those categories or the place's equal, and meets its hours and exclusivity. So a derby in a regular match's place doesn't count as a derby.
-- A missed minimum costs no money. It gives the right to terminate, with no notice or cure period. Losses earn a rebate whether or not the minimums are met.
+- A missed minimum costs no money. It gives the right to terminate, which takes a notice to use. Losses earn a rebate whether or not the minimums are met.
 - A series that ends early lowers a minimum only as far as it puts it out of reach. Its unneeded games keep their share of the fee.
 - A loss has to pass the tolerance or the loss limit, and not just reach it. The limit applies to the loss before the tolerance.
 - The total loss, the tolerance and the limit are each rounded once, to the cent, with half a cent going up. Odd cents of a split go to the largest remainders, and then to the earliest listed.
@@ -46,5 +50,14 @@ The brief and the tickets don't settle this. It has the answer that the program 
 - A replacement that can fill no place, such as one that the service turned down, is listed as not credited and changes nothing else.
 - An installment that's due on the day of the valuation, or earlier, is taken as paid.
 - If the service has already received more than the rebate now is, the statement shows what it has to pay back.
+- A notice's end is the moment at which the last second of its day begins, which is nearly always 23:59:59. If the clocks show that twice, it's the second time. A kickoff at the end isn't after it, and a kickoff or an `as_of` that's a fraction of a second later is.
+- A notice is refused if it's dated after the day of the valuation, or if `as_of` is after its end. That comes before any refusal of the season's records.
+- A season that's refused without a notice is refused with one, even if the final account wouldn't depend on the cause.
+- A replacement that kicks off after the end can cure, but counts for nothing in the final account. The others are placed afresh there, for the most credit alone.
+- A match that isn't lost and kicks off after the end, by its new kickoff if it has one, hands back its promised worth less what it loses. That includes a game that's "if needed", but not one that's "not needed". A lost match hands back nothing, whatever its date, even if a replacement fills its place.
+- The lost and the handed-back worth are priced together and rounded once, and what's handed back is that less the final loss. The whole tolerance applies to the final loss, and none to what's handed back.
+- In a forecast, an installment that's due between the valuation and the end isn't yet paid, so it's part of the balance. Paid is negative if the service has received more than it has paid. A balance of zero reads "Service pays".
+- The final account lists a match only if one of its two figures is at least a cent.
+- Once the contract has ended, the statement still shows the season's loss, its rebate and what was already received, and reads "No installments remain."
 - Unknown fields, unknown or repeated names, records that contradict each other (such as a series that both ended and was abandoned), a schedule of no value and a minimum that the schedule itself doesn't meet are refused.
-- A weight is at most 100,000,000, and a schedule's add up to about 900,000,000 at most, so that the arithmetic stays exact.
+- A weight is at most 100,000,000, and a schedule's add up to about 900,000,000 at most, so that the arithmetic stays exact. A notice whose end is after the year 9999 is refused, and so is a balance above the largest amount, about 92 quadrillion.
