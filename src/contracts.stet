@@ -34,6 +34,7 @@ pub fn Tolerance.percent(self) -> Percent {
 }
 
 pub type Count = Int where it >= 0, "can't be negative"
+pub type CureDays = Int where 0 <= it <= 365, "must be from 0 to 365"
 
 // A guarantee, such as "four derbies in prime time". Missing one gives the right to terminate.
 pub data Minimum {
@@ -56,6 +57,7 @@ pub data Contract is Json {
   tolerance: Tolerance,
   minimums: List<Minimum> = [],
   terminate_above_percent: Percent? = none,  // the largest loss that gives no right to terminate
+  cure_days: CureDays = 0,  // how long the league has to put things right after a notice
 }
 
 // A match as the contract sees it, whether promised or delivered.

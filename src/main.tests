@@ -216,3 +216,102 @@ test "a match that's moved within its slot is as promised, whatever other slots 
     expect run_on(moved) == CommandResult { stdout: statement }
   })
 }
+
+fn with_notice(day: Str, text: Str) -> Text {
+  text.replace(`"played"`, `"notice_served": "` + day + `", "played"`)
+}
+
+fn with_cure_days(days: Int) -> Text {
+  contract.replace(`"last_day"`, `"cure_days": ` + "{days}" + `, "last_day"`)
+}
+
+// A notice with 30 days to cure was served on 8 March, before the playoffs.
+fn march() -> Text {
+  unplayed = open_series().replace(",\n    " + `{"id": "playoff-4"}`, "")
+  with_notice("2027-03-08", as_of("2027-03-10T12:00:00Z", unplayed))
+}
+
+const march_end = "2027-04-07T23:59:59+01:00"
+
+fn valued_at(moment: Str, text: Str) -> Text { text.replace("2027-03-10T12:00:00Z", moment) }
+
+fn in_march(scene: fn()) {
+  with_example(() => {
+    write_file("c", with_cure_days(30))
+    scene()
+  })
+}
+
+fn with_replacement(event: Str, text: Str) -> Text {
+  text.replace(`"replacements": [`, `"replacements": [` + "{event},")
+}
+
+test "a notice adds a line after the verdict, and can't be dated in the future" with scenarios {
+  with_example(() => {
+    printed = run_on(with_notice("2027-06-01", delivery)).stdout
+    expect printed.starts_with(statement + "Notice: the contract ends on 2027-06-01 unless cured\n")
+
+    expect run_on(with_notice("2027-06-02", delivery)) == CommandResult {
+      exit_code: 1,
+      stderr: "rebate: the notice is dated after the day of the valuation\n",
+    }
+  })
+}
+
+test "the time to cure is from 0 to 365 days, and changes nothing without a notice" with scenarios {
+  with_example(() => {
+    write_file("c", with_cure_days(each(0, 365)))
+    expect run_on(delivery) == CommandResult { stdout: statement }
+
+    write_file("c", with_cure_days(each(-1, 366)))
+    expect run_on(delivery) == CommandResult {
+      exit_code: 2,
+      stderr: "rebate: contract: \"cure_days\": must be from 0 to 365\n",
+    }
+  })
+}
+
+test "until the end, the season is valued and billed as it is without a notice" with scenarios {
+  in_march(() => {
+    plain = run_on(march().replace(`"notice_served": "2027-03-08",`, ""))
+    expect rows(plain).has("Loss 1,860,000.00") and rows(plain).has("Rebate 1,560,000.00")
+    expect rows(plain).has("2027-06-15 4,000,000.00 1,040,000.00 2,960,000.00")
+    expect rows(plain).has("2027-07-15 2,000,000.00 520,000.00 1,480,000.00")
+
+    line = "Notice: the contract ends on 2027-04-07 unless cured\n"
+    expect run_on(march()).stdout.starts_with(plain.stdout + line)
+  })
+}
+
+test "a notice that isn't cured ends the contract, which can't be valued later" with scenarios {
+  in_march(() => {
+    ended = rows(run_on(valued_at(march_end, march())))
+    expect ended.has("Notice: the contract ended on 2027-04-07")
+
+    // By June a playoff game is overdue too, but its result is no longer needed.
+    late = each("2027-04-08T00:00:00+01:00", "2027-06-01T00:00:00Z")
+    expect run_on(valued_at(late, march())) == CommandResult {
+      exit_code: 1,
+      stderr: "rebate: as_of is after the notice's end, {march_end}: value the season then, "
+        + "or remove the notice if it lapsed\n",
+    }
+  })
+}
+
+test "a replacement after the end can cure, and the notice then lapses" with scenarios {
+  in_march(() => {
+    replay = `{"id": "replay", "category": "derby", "kickoff": "2027-04-20T20:00:00+01:00", `
+      + `"accepted": "for_any"}`
+    cured = with_replacement(replay, march())
+      .replace(",\n    " + `{"id": "south-derby", "kickoff": "2027-03-07T12:30:00Z"}`, "")
+      .replace(`"canceled": [`, `"canceled": ["south-derby", `)
+    (moment, line) = each(
+      ("2027-03-10T12:00:00Z", "Notice: no ground to terminate"),
+      (march_end, "Notice: lapsed on 2027-04-07"),
+    )
+    found = rows(run_on(valued_at(moment, cured)))
+    expect found.has("Rebate 1,200,000.00") and found.last() == line
+    expect found.has("2027-06-15 4,000,000.00 800,000.00 3,200,000.00")
+    expect found.has("2027-07-15 2,000,000.00 400,000.00 1,600,000.00")
+  })
+}

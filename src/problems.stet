@@ -20,6 +20,9 @@ pub type Problem =
   | replacements_too_entangled
   | loss_too_close_to_call
   | loss_far_above_floor(loss: Money, least_loss: Money)
+  | notice_after_valuation
+  | notice_ends_too_late
+  | valued_after_end(timestamp: Text)  // the end, in RFC 3339 and the contract's zone
 
 pub Problem is Shown {
   fn text(self) -> Text {
@@ -49,6 +52,11 @@ pub Problem is Shown {
       :loss_far_above_floor(loss, least_loss) =>
         "the best placing found loses {money(loss)}, which is more than a tenth above "
           + "the floor of {money(least_loss)}: say what each replacement is for"
+      :notice_after_valuation => "the notice is dated after the day of the valuation"
+      :notice_ends_too_late => "the notice's time to cure ends after the year 9999"
+      :valued_after_end(timestamp) =>
+        "as_of is after the notice's end, {timestamp}: value the season then, "
+          + "or remove the notice if it lapsed"
     }
   }
 }

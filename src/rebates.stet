@@ -3,6 +3,7 @@
 import ./amounts { Amount, Money, percent_in_cents, percent_of }
 import ./contracts { Contract, Tolerance }
 import ./losses { Loss }
+import ./notices { Notice }
 import ./payments { Settlement }
 import ./placing
 import ./problems { Problem }
@@ -22,6 +23,7 @@ pub data Statement {
   rebate: Money,  // for the whole season so far
   settlement: Settlement,
   termination: Verdict,
+  notice: Notice?,
 }
 
 // `effort` limits the search for the replacements' places. Its time is about in proportion.
@@ -134,6 +136,7 @@ pub fn revalue(
 
   contract.validate()
   local = contract.load_zone()
+  notice_end = notices.find_end(contract, local, delivery)
   var places = seasons.find_places(contract, local, schedule, delivery)
   termination.check_minimums_are_scheduled(contract, places)
   _ = losses.promised_points(places)  // The search relies on this check.
@@ -161,6 +164,8 @@ pub fn revalue(
 
   rebate = after_tolerance(loss, contract.fee, contract.tolerance)
   today = local.to_local(delivery.as_of).date
+  verdict = termination.judge(contract, places, loss)
+  notice = notice_end.map(end => notices.judge(end, delivery.as_of, verdict.may_terminate))
   Statement {
     places,
     losses: parts,
@@ -172,7 +177,8 @@ pub fn revalue(
     tolerance: percent_of(contract.fee, contract.tolerance.percent()),
     rebate,
     settlement: payments.settle(rebate, delivery.rebate_received, contract.installments, today),
-    termination: termination.judge(contract, places, loss),
+    termination: verdict,
+    notice,
   }
 }
 

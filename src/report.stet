@@ -3,6 +3,7 @@ import printf
 import unicode { format_table }
 import ./amounts { money }
 import ./contracts { Airing }
+import ./notices { Notice }
 import ./payments { Settlement }
 import ./rebates { Statement }
 import ./seasons { Place }
@@ -13,7 +14,7 @@ pub fn text(statement: Statement) -> Text {
     matches(statement),
     totals(statement),
     installments(statement.settlement),
-    verdict(statement.termination),
+    verdict(statement.termination) + (statement.notice.map(notice_line) else ""),
   ]
   sections.join("\n")
 }
@@ -109,4 +110,13 @@ fn verdict(found: Verdict) -> Text {
   }
 
   section
+}
+
+fn notice_line(notice: Notice) -> Text {
+  match notice.standing {
+    :unless_cured => "Notice: the contract ends on {notice.end.day} unless cured\n"
+    :ended => "Notice: the contract ended on {notice.end.day}\n"
+    :no_ground => "Notice: no ground to terminate\n"
+    :lapsed => "Notice: lapsed on {notice.end.day}\n"
+  }
 }

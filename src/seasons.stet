@@ -1,5 +1,6 @@
 // What was promised, what was delivered, and what became of each promise.
 import json { Json }
+import time
 import zone
 import ./amounts { Money }
 import ./contracts { Airing, Contract, Points }
@@ -49,6 +50,7 @@ pub data Delivery is Json {
   series_ended_after: Map<Text, GameNumber> = Map(),
   series_abandoned: List<Text> = [],  // the series that will never be finished
   rebate_received: Money = 0,  // already refunded, or taken off installments that are now past
+  notice_served: time.Date? = none,  // the day on which the service gave notice to terminate
 }
 
 pub data Substitute { id: Text, airing: Airing }
