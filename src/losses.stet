@@ -1,6 +1,6 @@
 // What the places' shortfalls come to in money.
-import ./amounts { Amount, Money, is_within_a_cent, share_of }
-import ./contracts { Points }
+import ./amounts { Amount, Money, is_within_a_cent, percent_in_cents, percent_of, share_of }
+import ./contracts { Contract, Points, Tolerance }
 import ./problems { Problem }
 import ./seasons { Place }
 
@@ -74,4 +74,25 @@ pub fn promised_points(places: [Place]) -> Int {
 
   if total == 0 { fail Problem.worthless_schedule }
   total
+}
+
+pub spec fn agreed_rebate(contract: Contract, lost_cents: Int) -> Int {
+  match contract.tolerance {
+    :deductible(percent) => max(lost_cents - percent_in_cents(contract.fee, percent), 0)
+    :threshold(percent) => if lost_cents > percent_in_cents(contract.fee, percent) {
+      lost_cents
+    } else {
+      0
+    }
+  }
+}
+
+pub fn after_tolerance(loss: Money, fee: Money, tolerance: Tolerance) -> Money {
+  tolerated = percent_of(fee, tolerance.percent())
+  if loss <= tolerated { return 0 }
+
+  match tolerance {
+    :deductible(_) => loss - tolerated
+    :threshold(_) => loss
+  }
 }

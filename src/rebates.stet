@@ -52,7 +52,7 @@ pub fn revalue(
       if place.fate is :replaced(substitute) {
         any event in delivery.replacements {
           event.id == substitute.id
-            and is_agreed(event, schedule[at], contract)
+            and replacements.is_agreed(event, schedule[at], contract)
             and event.is_valued_as(substitute.airing, contract, contract.load_zone())
         }
       }
@@ -98,7 +98,7 @@ pub fn revalue(
   claim if succeeds { result.rebate <= result.loss <= contract.fee }
   claim if succeeds { result.losses.sum(part => part.units) == result.loss.units }
   claim if succeeds {
-    result.rebate.units == agreed_rebate(contract, result.loss.units)
+    result.rebate.units == losses.agreed_rebate(contract, result.loss.units)
   }
 
   claim if succeeds {
@@ -127,7 +127,7 @@ pub fn revalue(
   claim if succeeds {
     result.least_loss <= result.loss
       and result.termination.follows(contract, result.places, result.least_loss)
-      and (result.rebate > 0) == (agreed_rebate(contract, result.least_loss.units) > 0)
+      and (result.rebate > 0) == (losses.agreed_rebate(contract, result.least_loss.units) > 0)
       and if result.is_placing_optimal { result.least_loss == result.loss }
   }
 
@@ -155,14 +155,14 @@ pub fn revalue(
 
   Loss { total: loss, parts, least: least_loss } =
     losses.price(contract.fee, places, chosen.headroom)
-  is_surely_due = after_tolerance(least_loss, contract.fee, contract.tolerance) > 0
+  is_surely_due = losses.after_tolerance(least_loss, contract.fee, contract.tolerance) > 0
   if is_surely_due and is_far_above(loss, least_loss) {
     fail Problem.loss_far_above_floor(loss, least_loss)
   }
 
   if not have_same_outcome(contract, least_loss, loss) { fail Problem.loss_too_close_to_call }
 
-  rebate = after_tolerance(loss, contract.fee, contract.tolerance)
+  rebate = losses.after_tolerance(loss, contract.fee, contract.tolerance)
   today = local.to_local(delivery.as_of).date
   verdict = termination.judge(contract, places, loss)
   notice = notice_end.map(end => notices.judge(end, delivery.as_of, verdict.may_terminate))
@@ -193,33 +193,4 @@ fn have_same_outcome(contract: Contract, one: Money, other: Money) -> Bool {
   (one > tolerated) == (other > tolerated)
     and termination.passes_loss_limit(contract, one)
       == termination.passes_loss_limit(contract, other)
-}
-
-// The service accepted this event for this promise, and if that's a final, so does the contract.
-spec fn is_agreed(event: Replacement, promise: Promise, contract: Contract) -> Bool {
-  (event.accepted is :for_any or (event.accepted is :for_one_of(ids) and ids.has(promise.id)))
-    and if contract.categories.get(promise.category) is some(category) and category.is_final {
-      event.category == promise.category or category.equals.has(event.category)
-    }
-}
-
-spec fn agreed_rebate(contract: Contract, lost_cents: Int) -> Int {
-  match contract.tolerance {
-    :deductible(percent) => max(lost_cents - percent_in_cents(contract.fee, percent), 0)
-    :threshold(percent) => if lost_cents > percent_in_cents(contract.fee, percent) {
-      lost_cents
-    } else {
-      0
-    }
-  }
-}
-
-fn after_tolerance(loss: Money, fee: Money, tolerance: Tolerance) -> Money {
-  tolerated = percent_of(fee, tolerance.percent())
-  if loss <= tolerated { return 0 }
-
-  match tolerance {
-    :deductible(_) => loss - tolerated
-    :threshold(_) => loss
-  }
 }

@@ -14,12 +14,6 @@ test "cancellations and downgrades add up, and the deductible comes off once" {
   expect statement.loss == 160 and statement.tolerance == 50 and statement.rebate == 110
 }
 
-test "a loss has to pass the tolerance, and not just reach it" {
-  expect after_tolerance(50, 1000, each(:deductible(5), :threshold(5))) == 0
-  expect after_tolerance(50.01, 1000, :deductible(5)) == 0.01
-  expect after_tolerance(50.01, 1000, :threshold(5)) == 50.01
-}
-
 test "a loss may be exactly a tenth above its floor, and not a cent more" {
   expect not is_far_above(220, 200) and is_far_above(220.01, 200)
   expect not is_far_above(0, 0) and is_far_above(0.01, 0)

@@ -1,7 +1,7 @@
 // Which replacement may fill which place. The module placing chooses among those that may.
 import zone
 import ./contracts { Airing, Contract }
-import ./seasons { Acceptance, Place, Replacement, Substitute }
+import ./seasons { Acceptance, Place, Promise, Replacement, Substitute }
 
 // A replacement, as the contract values it.
 pub data Offer { id: Text, airing: Airing, accepted: Acceptance }
@@ -89,4 +89,12 @@ pub fn fill(
   }
 
   unused
+}
+
+// The service accepted this event for this promise, and if that's a final, so does the contract.
+pub spec fn is_agreed(event: Replacement, promise: Promise, contract: Contract) -> Bool {
+  (event.accepted is :for_any or (event.accepted is :for_one_of(ids) and ids.has(promise.id)))
+    and if contract.categories.get(promise.category) is some(category) and category.is_final {
+      event.category == promise.category or category.equals.has(event.category)
+    }
 }
