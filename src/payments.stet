@@ -87,3 +87,9 @@ pub fn settle(
     clawback: max(received - rebate, 0),
   }
 }
+
+// An installment that's due today, or earlier, is taken as paid.
+pub fn paid_by(installments: [Installment], today: time.Date) -> Amount {
+  past = installments.filter(installment => installment.due <= today)
+  Amount.units(past.sum(installment => installment.amount.units))
+}

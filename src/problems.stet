@@ -23,6 +23,7 @@ pub type Problem =
   | notice_after_valuation
   | notice_ends_too_late
   | valued_after_end(timestamp: Text)  // the end, in RFC 3339 and the contract's zone
+  | balance_too_large
 
 pub Problem is Shown {
   fn text(self) -> Text {
@@ -57,6 +58,7 @@ pub Problem is Shown {
       :valued_after_end(timestamp) =>
         "as_of is after the notice's end, {timestamp}: value the season then, "
           + "or remove the notice if it lapsed"
+      :balance_too_large => "the final account's balance is too large: check rebate_received"
     }
   }
 }

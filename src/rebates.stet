@@ -1,5 +1,6 @@
 // The library's entry point: `revalue` turns a contract, a schedule and a delivery into a
 // statement.
+import ./accounts { FinalAccount }
 import ./amounts { Amount, Money, percent_in_cents, percent_of }
 import ./contracts { Contract, Tolerance }
 import ./losses { Loss }
@@ -24,6 +25,7 @@ pub data Statement {
   settlement: Settlement,
   termination: Verdict,
   notice: Notice?,
+  final_account: FinalAccount?,  // if there's a notice and a right to terminate
 }
 
 // `effort` limits the search for the replacements' places. Its time is about in proportion.
@@ -166,6 +168,12 @@ pub fn revalue(
   today = local.to_local(delivery.as_of).date
   verdict = termination.judge(contract, places, loss)
   notice = notice_end.map(end => notices.judge(end, delivery.as_of, verdict.may_terminate))
+  final_account = if verdict.may_terminate and notice_end is some(end) {
+    accounts.draw_up(contract, local, schedule, delivery, end.moment)
+  } else {
+    none
+  }
+
   Statement {
     places,
     losses: parts,
@@ -179,6 +187,7 @@ pub fn revalue(
     settlement: payments.settle(rebate, delivery.rebate_received, contract.installments, today),
     termination: verdict,
     notice,
+    final_account,
   }
 }
 

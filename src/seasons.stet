@@ -123,6 +123,10 @@ pub spec fn Promise.latest_kickoff(self, delivery: Delivery) -> Moment {
   entry.kickoff else @kickoff
 }
 
+pub fn Promise.kicks_off_after(self, moment: Moment, delivery: Delivery) -> Bool {
+  (delivery.played.first_where(entry => entry.id == @id)?.kickoff else @kickoff) > moment
+}
+
 // A match that's listed as played may only have been announced.
 spec fn Promise.has_been_played(self, delivery: Delivery) -> Bool {
   delivery.played.any(entry => entry.id == @id) and @latest_kickoff(delivery) <= delivery.as_of
