@@ -315,3 +315,124 @@ test "a replacement after the end can cure, and the notice then lapses" with sce
     expect found.has("2027-07-15 2,000,000.00 400,000.00 1,600,000.00")
   })
 }
+
+// The last six lines of a statement.
+fn final_totals(found: [Text]) -> Text { found.last_items(6).join("; ") }
+
+test "after the last match, nothing is handed back and the balance is all that's left"
+    with scenarios {
+  with_example(() => {
+    expect final_totals(rows(run_on(with_notice("2027-06-01", delivery))))
+      == "Final loss 1,860,000.00; Final rebate 1,560,000.00; Handed back 0.00; "
+        + "Earned 10,440,000.00; Paid 6,000,000.00; Service pays 4,440,000.00"
+  })
+}
+
+test "the final account lists the matches that lose or hand back anything" with scenarios {
+  in_march(() => {
+    expect run_on(march()).stdout.cut_text("unless cured\n\n").1 == """
+      Match        Outcome                         Loss   Handed back
+      round-2      regular, prime, shared    300,000.00          0.00
+      round-4      lost                      600,000.00          0.00
+      south-derby  derby, weekend            360,000.00          0.00
+      playoff-4    still to come                   0.00  1,200,000.00
+      playoff-5    if needed                       0.00  1,200,000.00
+      cup-final    lost                    3,600,000.00          0.00
+
+      Final loss    4,860,000.00
+      Final rebate  4,560,000.00
+      Handed back   2,400,000.00
+      Earned        5,040,000.00
+      Paid          6,000,000.00
+      League pays     960,000.00
+
+      """
+  })
+}
+
+fn with_game_4_at(kickoff: Str) -> Text {
+  march().replace(`"played": [`, `"played": [{"id": "playoff-4", "kickoff": "` + kickoff + `"},`)
+}
+
+test "a match that's brought forward to the last day is paid for" with scenarios {
+  in_march(() => {
+    found = rows(run_on(with_game_4_at("2027-04-07T20:00:00+01:00")))
+    expect found.has("playoff-5 if needed 0.00 1,200,000.00")
+    expect final_totals(found)
+      == "Final loss 4,860,000.00; Final rebate 4,560,000.00; Handed back 1,200,000.00; "
+        + "Earned 6,240,000.00; Paid 6,000,000.00; Service pays 240,000.00"
+  })
+}
+
+test "a downgraded match hands back only what it hasn't lost" with scenarios {
+  in_march(() => {
+    found = rows(run_on(with_game_4_at("2027-04-08T10:00:00+01:00")))
+    expect found.has("playoff-4 playoff, other hours 720,000.00 480,000.00")
+    expect final_totals(found)
+      == "Final loss 5,580,000.00; Final rebate 5,280,000.00; Handed back 1,680,000.00; "
+        + "Earned 5,040,000.00; Paid 6,000,000.00; League pays 960,000.00"
+  })
+}
+
+test "the tolerance applies to the final loss, and not to what's handed back" with scenarios {
+  with_example(() => {
+    write_file("c", with_cure_days(30).replace(`{"deductible": 2.5}`, `{"threshold": 50}`))
+    expect final_totals(rows(run_on(march())))
+      == "Final loss 4,860,000.00; Final rebate 0.00; Handed back 2,400,000.00; "
+        + "Earned 9,600,000.00; Paid 6,000,000.00; Service pays 3,600,000.00"
+  })
+}
+
+test "the final account places the replacements afresh" with scenarios {
+  in_march(() => {
+    spring_cup = `{"id": "spring-cup", "category": "super_cup", "kickoff": "2027-03-09T10:00:00Z", `
+      + `"accepted": {"for_one_of": ["cup-final"]}}`
+    found = rows(run_on(with_replacement(spring_cup, march())))
+    expect found.has("Replacement not credited: spring-cup")
+    expect found.has("cup-final by spring-cup: super_cup, other hours 2,400,000.00 0.00")
+    expect final_totals(found)
+      == "Final loss 3,660,000.00; Final rebate 3,360,000.00; Handed back 2,400,000.00; "
+        + "Earned 6,240,000.00; Paid 6,000,000.00; Service pays 240,000.00"
+  })
+}
+
+test "a game that wasn't needed isn't handed back" with scenarios {
+  in_march(() => {
+    found =
+      rows(run_on(march().replace(`"played"`, `"series_ended_after": {"playoff": 4}, "played"`)))
+    expect found.filter(row => row.starts_with("playoff-5"))
+      == ["playoff-5 playoff, prime not needed 0.00"]
+    expect final_totals(found)
+      == "Final loss 4,860,000.00; Final rebate 4,560,000.00; Handed back 1,200,000.00; "
+        + "Earned 6,240,000.00; Paid 6,000,000.00; Service pays 240,000.00"
+  })
+}
+
+test "a balance of zero is the service's" with scenarios {
+  in_march(() => {
+    even = march().replace(`"played"`, `"rebate_received": 960000, "played"`)
+    expect rows(run_on(even)).last() == "Service pays 0.00"
+  })
+}
+
+test "a minimum that's missed at no loss gives an account with no matches" with scenarios {
+  with_example(() => {
+    write_file("c", contract.replace(`"percent": 80`, `"percent": 100`))
+    moved = `
+      {"as_of": "2027-06-01T00:00:00Z", "series_ended_after": {"playoff": 4}, "played": [
+      {"id": "round-1"}, {"id": "round-2"}, {"id": "round-3"}, {"id": "round-4"},
+      {"id": "north-derby"}, {"id": "south-derby", "kickoff": "2027-03-07T12:30:00Z"},
+      {"id": "playoff-4"}, {"id": "cup-final"}]}
+      `
+    expect run_on(with_notice("2027-06-01", moved)).stdout.contains("unless cured\n\nFinal loss ")
+  })
+}
+
+test "a name can't add a line to the final account" with scenarios {
+  in_march(() => {
+    size = rows(run_on(march())).size
+    forged = `x\nLeague pays 1.00`
+    write_file("s", schedule.replace("cup-final", forged))
+    expect rows(run_on(march().replace("cup-final", forged))).size == size
+  })
+}

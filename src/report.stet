@@ -1,6 +1,7 @@
 // A statement, written out for people.
 import printf
 import unicode { format_table }
+import ./accounts { FinalAccount }
 import ./amounts { money }
 import ./contracts { Airing }
 import ./notices { Notice }
@@ -10,12 +11,17 @@ import ./seasons { Place }
 import ./termination { Verdict }
 
 pub fn text(statement: Statement) -> Text {
-  sections = [
+  var sections: List<Text> = [
     matches(statement),
     totals(statement),
     installments(statement.settlement),
     verdict(statement.termination) + (statement.notice.map(notice_line) else ""),
   ]
+  if statement.final_account is some(account) {
+    if final_matches(account) is some(section) { sections.push(section) }
+    sections.push(final_totals(account))
+  }
+
   sections.join("\n")
 }
 
@@ -119,4 +125,36 @@ fn notice_line(notice: Notice) -> Text {
     :no_ground => "Notice: no ground to terminate\n"
     :lapsed => "Notice: lapsed on {notice.end.day}\n"
   }
+}
+
+// Returns none if no match loses or hands back anything.
+fn final_matches(account: FinalAccount) -> Text? {
+  var rows = List<List<Text>>()
+  for at, place in account.places {
+    lost = account.losses[at]
+    returned = account.returns[at]
+    if lost > 0 or returned > 0 {
+      rows.push([place.id, outcome(place), money(lost), money(returned)])
+    }
+  }
+
+  if rows.is_empty() { return none }
+
+  rows.insert(0, ["Match", "Outcome", "Loss", "Handed back"])
+  format_table(rows, [:left, :left, :right, :right])
+}
+
+fn final_totals(account: FinalAccount) -> Text {
+  rows: List<List<Text>> = [
+    ["Final loss", money(account.loss)],
+    ["Final rebate", money(account.rebate)],
+    ["Handed back", money(account.handed_back)],
+    ["Earned", money(account.earned)],
+    ["Paid", money(account.paid)],
+    [
+      if account.balance < 0 { "League pays" } else { "Service pays" },
+      money(account.balance.abs()),
+    ],
+  ]
+  format_table(rows, [:left, :right])
 }
