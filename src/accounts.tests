@@ -100,3 +100,15 @@ test "a statement has a final account if it has a notice and a right to terminat
   expect revalue(contract, schedule(), Delivery { ..short, notice_served: none }).final_account
     is none
 }
+
+test "an installment, a refund or a sum to pay back stands until the contract has ended" {
+  contract = Contract { ..samples.contract(), terminate_above_percent: 20 }
+  rebate_received: Money = each(0, 900)
+  short = Delivery { ..in_april(), canceled: ["d", "f"], rebate_received }
+  before = revalue(contract, schedule(), Delivery { ..short, as_of: end - 1s }).settlement
+  expect before.installments.size == 2
+  expect (before.refund, before.clawback) == if rebate_received == 0 { (350, 0) } else { (0, 150) }
+
+  ended = revalue(contract, schedule(), Delivery { ..short, as_of: end }).settlement
+  expect ended.installments.is_empty() and ended.refund == 0 and ended.clawback == 0
+}

@@ -436,3 +436,14 @@ test "a name can't add a line to the final account" with scenarios {
     expect rows(run_on(march().replace("cup-final", forged))).size == size
   })
 }
+
+test "once the contract has ended, the statement gives no installments" with scenarios {
+  in_march(() => {
+    received = march().replace(`"played"`, `"rebate_received": 1000000, "played"`)
+    printed = run_on(valued_at(march_end, received))
+    expect printed.stdout.contains("Already received   1,000,000.00\n\nNo installments remain.\n")
+    expect final_totals(rows(printed))
+      == "Final loss 4,860,000.00; Final rebate 4,560,000.00; Handed back 2,400,000.00; "
+        + "Earned 5,040,000.00; Paid 5,000,000.00; Service pays 40,000.00"
+  })
+}

@@ -21,11 +21,15 @@ pub data Statement {
   loss: Money,
   least_loss: Money,  // No other placing that meets the minimums loses less.
   tolerance: Money,
-  rebate: Money,  // for the whole season so far
-  settlement: Settlement,
+  rebate: Money,           // for the whole season so far
+  settlement: Settlement,  // This has nothing to pay or refund once the contract has ended.
   termination: Verdict,
   notice: Notice?,
   final_account: FinalAccount?,  // if there's a notice and a right to terminate
+}
+
+pub spec fn Statement.has_ended(self) -> Bool {
+  @notice is some(served) and served.standing is :ended
 }
 
 // `effort` limits the search for the replacements' places. Its time is about in proportion.
@@ -103,17 +107,22 @@ pub fn revalue(
     result.rebate.units == losses.agreed_rebate(contract, result.loss.units)
   }
 
-  claim if succeeds {
+  claim if succeeds { result.settlement.received == delivery.rebate_received }
+  claim if succeeds and not result.has_ended() {
     result.settlement.pays_exactly(result.rebate)
-      and result.settlement.received == delivery.rebate_received
+      and result.settlement.spreads(
+        result.rebate,
+        contract.installments,
+        contract.load_zone().to_local(delivery.as_of).date,
+      )
   }
 
-  claim if succeeds {
-    result.settlement.spreads(
-      result.rebate,
-      contract.installments,
-      contract.load_zone().to_local(delivery.as_of).date,
-    )
+  // Once the contract has ended, the balance is the only thing to pay.
+  claim if succeeds and result.has_ended() {
+    result.final_account is not none
+      and result.settlement.installments.is_empty()
+      and result.settlement.refund == 0
+      and result.settlement.clawback == 0
   }
 
   claim if succeeds {
@@ -174,6 +183,12 @@ pub fn revalue(
     none
   }
 
+  settlement = if notice?.standing == :ended {
+    Settlement { received: delivery.rebate_received, installments: [], refund: 0, clawback: 0 }
+  } else {
+    payments.settle(rebate, delivery.rebate_received, contract.installments, today)
+  }
+
   Statement {
     places,
     losses: parts,
@@ -184,7 +199,7 @@ pub fn revalue(
     least_loss,
     tolerance: percent_of(contract.fee, contract.tolerance.percent()),
     rebate,
-    settlement: payments.settle(rebate, delivery.rebate_received, contract.installments, today),
+    settlement,
     termination: verdict,
     notice,
     final_account,
