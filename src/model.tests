@@ -1,6 +1,7 @@
 // Compares `revalue` with a slow model that tries every placing. The model is written from
 // README.md and NOTES.md, and shares no logic with the library.
 import random
+import ./accounts { FinalAccount }
 import ./amounts { Money }
 import ./contracts { Contract }
 import ./payments { Settlement }
@@ -9,7 +10,7 @@ import ./rebates { Statement, revalue }
 import ./seasons { Delivery, Place, Promise }
 import ./termination { Verdict }
 import ./worlds {
-  Band, Condition, Extra, Fixture, Game, Guarantee, World, minutes_per_day, some_of,
+  Band, Condition, Extra, Fixture, Game, Guarantee, Served, World, minutes_per_day, some_of,
 }
 
 // What the service gets in each fixture's place.
@@ -169,10 +170,11 @@ fn shares(cents: Int, weights: [Int]) -> List<Int> {
   parts
 }
 
-// Placings can tie, so this takes the statement's own, and checks that it's allowed.
-fn World.expect_lineup(self, statement: Statement) -> Lineup {
+// Placings can tie, so this takes the statement's own, and checks that it's allowed. It also
+// returns the ids of the extras that are left over.
+fn World.expect_lineup(self, places: [Place]) -> (Lineup, List<Text>) {
   var lineup = @lineup_before_extras(), unused = copy @extras
-  for at, place in statement.places {
+  for at, place in places {
     if place.fate is :replaced(substitute) {
       extra =
         unused.remove(unused.find_where(one => one.id == substitute.id) else panic("used twice"))
@@ -189,8 +191,7 @@ fn World.expect_lineup(self, statement: Statement) -> Lineup {
         and not @is_undecided(@fixtures[at]))
   }
 
-  expect statement.unused_replacements == unused.map(extra => extra.id)
-  lineup
+  (lineup, unused.map(extra => extra.id))
 }
 
 fn World.expect_settlement(self, statement: Statement, rebate: Int) {
@@ -210,7 +211,9 @@ fn World.expect_settlement(self, statement: Statement, rebate: Int) {
 
 // Checks every figure of a statement against the placing that it shows, and returns its score.
 fn World.expect_figures(self, statement: Statement) -> (Bool, Int) {
-  lineup = @expect_lineup(statement)
+  (lineup, unused) = @expect_lineup(statement.places)
+  expect statement.unused_replacements == unused
+
   (is_broken, lost) = @score(lineup)
   loss = @cents(lost, @whole_worth())
   expect statement.loss.units == loss
@@ -516,6 +519,89 @@ test "a replacement that can fill no place changes nothing, however early the se
     for effort in [0, 300, 1_200, default_effort] {
       expect outcome(padded.contract(), padded.schedule(), padded.delivery(), effort)
         == outcome(world.contract(), world.schedule(), world.delivery(), effort)
+    }
+  }
+}
+
+fn World.expect_final_account(self, account: FinalAccount, end_day: Int) {
+  in_time = @extras.filter(extra => @day_of(extra.game.start) <= end_day)
+  leaving = World { ..self, extras: in_time, guarantees: [] }
+  lost = @lost_worth(leaving.expect_lineup(account.places).0)
+  expect lost.sum() == leaving.best_possible().1
+
+  unreplaced = @lineup_before_extras()
+  returned = List.filled_by(@fixtures.size, at => {
+    one = @fixtures[at]
+    is_later = @day_of((one.played else one.promised).start) > end_day
+    if unreplaced[at] is not none and is_later { @worth(one.promised) - lost[at] } else { 0 }
+  })
+
+  loss = @cents(lost.sum(), @whole_worth())
+  handed_back = @cents(lost.sum() + returned.sum(), @whole_worth()) - loss
+  expect account.loss.units == loss and account.rebate.units == @rebate(loss)
+  expect account.handed_back.units == handed_back
+  expect account.losses.map(part => part.units) == shares(loss, lost)
+  expect account.returns.map(part => part.units) == shares(handed_back, returned)
+
+  earned = @fee() - @rebate(loss) - handed_back
+  paid = @bills.filter(bill => bill.day <= @day_of(@now)).sum(bill => bill.cents) - @received
+  expect account.earned.units == earned and account.paid.units == paid
+  expect account.balance.units == earned - paid
+}
+
+fn World.last_minute_of(self, day: Int) -> Int {
+  var minute = (day + 2) * minutes_per_day
+  while @day_of(minute) > day { minute -= 1 }
+  minute
+}
+
+// Checks what a notice changes, against the statement of the same season without it.
+fn World.expect_notice(self, served: Served) {
+  noticed = World { ..self, notice: served }
+  (contract, schedule, delivery) = (noticed.contract(), noticed.schedule(), noticed.delivery())
+  end_day = served.day + served.cure_days
+  if served.day > @day_of(@now) {
+    expect revalue(contract, schedule, delivery) fails :notice_after_valuation
+  } else if @day_of(@now) > end_day {
+    expect revalue(contract, schedule, delivery) fails :valued_after_end(_)
+  } else if @overdue() is some(id) {
+    expect revalue(contract, schedule, delivery) fails :series_result_missing(id)
+  } else {
+    var expected = revalue(@contract(), @schedule(), @delivery())
+    statement = revalue(contract, schedule, delivery)
+    notice = statement.notice else panic("no notice")
+    is_at_end = @now == @last_minute_of(end_day) and @seconds_past_now == 59
+    expect notice.end.day == worlds.on_day(end_day)
+    expect (notice.end.moment == delivery.as_of) == is_at_end
+
+    if expected.termination.may_terminate {
+      expect notice.standing == if is_at_end { :ended } else { :unless_cured }
+      @expect_final_account(statement.final_account else panic("no account"), end_day)
+      expected.final_account = statement.final_account
+      if is_at_end {
+        expected.settlement = Settlement {
+          ..expected.settlement,
+          installments: [],
+          refund: 0,
+          clawback: 0,
+        }
+      }
+    } else {
+      expect notice.standing == if is_at_end { :lapsed } else { :no_ground }
+    }
+
+    expect statement == Statement { ..expected, notice }
+  }
+}
+
+test "at every stage of a notice, the statement or the refusal is the model's" (seed: u64) {
+  var rng = random.new(seed)
+  for world in [any_world(edit rng, 25), any_world(edit rng, 70), contested_world(edit rng)] {
+    served = Served { day: rng.below(8), cure_days: rng.below(4) }
+    eve = world.last_minute_of(served.day - 1)
+    end = world.last_minute_of(served.day + served.cure_days)
+    for (now, seconds_past_now) in [(eve, 59), (eve + 1, 0), (end, 58), (end, 59), (end + 1, 0)] {
+      World { ..world, now, seconds_past_now }.expect_notice(served)
     }
   }
 }

@@ -40,6 +40,7 @@ pub data Fixture {
 pub data Extra { id: Text, game: Game, accepted_for: List<Text> }
 pub data Guarantee { count: Size, classes: List<Int>, bands: List<Int>, is_exclusive: Bool }
 pub data Bill { day: Int, cents: Int }
+pub data Served { day: Int, cure_days: Int }
 
 pub data World {
   region: Region,
@@ -58,6 +59,8 @@ pub data World {
   fixtures: List<Fixture> = [],
   extras: List<Extra> = [],
   guarantees: List<Guarantee> = [],
+  notice: Served? = none,
+  seconds_past_now: Int = 0,  // fewer than 60, so no kickoff falls among them
 }
 
 pub fn World.fee(self) -> Int { @bills.sum(bill => bill.cents) }
@@ -226,6 +229,7 @@ pub fn World.contract(self) -> Contract {
     tolerance: if @is_threshold { :threshold(tolerance) } else { :deductible(tolerance) },
     minimums: List.filled_by(@guarantees.size, at => @guarantees[at].minimum("g{at}")),
     terminate_above_percent: @limit.map(limit => Percentage.units(limit)),
+    cure_days: @notice?.cure_days else 0,
   }
 }
 
@@ -272,9 +276,10 @@ pub fn World.schedule(self) -> List<Promise> {
 
 pub fn World.delivery(self) -> Delivery {
   var delivery = Delivery {
-    as_of: at_minute(@now),
+    as_of: at_minute(@now) + 1s * @seconds_past_now,
     played: [],
     rebate_received: Amount.units(@received),
+    notice_served: @notice.map(served => on_day(served.day)),
   }
 
   for one in @fixtures {
