@@ -18,8 +18,29 @@ pub data Notice { end: End, standing: Standing }
 
 const last_second = time.TimeOfDay { hour: 23, minute: 59, second: 59, ms: 0 }
 
+// Whether this is the end of the delivery's notice, and the valuation falls between the two.
+pub spec fn End.follows(self, contract: Contract, local: zone.Zone, delivery: Delivery) -> Bool {
+  opaque
+
+  served = delivery.notice_served else return false
+  served.plus_days(contract.cure_days) == @day
+    and served <= local.to_local(delivery.as_of).date
+    and delivery.as_of <= @moment
+    and match local.to_moment(zone.LocalTime {
+      date: @day,
+      time: time.TimeOfDay { hour: 23, minute: 59, second: 59, ms: 0 },
+    }) {
+      :unique(last) | :ambiguous(_, last) | :skipped(last, _) => @moment == last
+    }
+}
+
 // Returns none if no notice was served.
 pub fn find_end(contract: Contract, local: zone.Zone, delivery: Delivery) -> End? {
+  claim if delivery.notice_served is none { succeeds and result is none }
+  claim if succeeds and delivery.notice_served is not none {
+    result is some(end) and end.follows(contract, local, delivery) and delivery.as_of <= end.moment
+  }
+
   served = try delivery.notice_served
   if served > local.to_local(delivery.as_of).date { fail Problem.notice_after_valuation }
 

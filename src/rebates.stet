@@ -145,6 +145,24 @@ pub fn revalue(
   // Nor does it give a rebate on a loss that's more than a tenth above the least that it could be.
   claim if succeeds and result.rebate > 0 { 10 * result.loss.units <= 11 * result.least_loss.units }
 
+  // A notice stands as the right to terminate does, before its end and at it.
+  claim if succeeds { (result.notice is none) == (delivery.notice_served is none) }
+  claim if succeeds and result.notice is some(served) {
+    served.end.follows(contract, contract.load_zone(), delivery)
+      and (served.standing is :unless_cured | :ended) == result.termination.may_terminate
+      and (served.standing is :unless_cured | :no_ground) == (delivery.as_of < served.end.moment)
+  }
+
+  // So a league never loses the contract without a notice, a ground and all of its time to cure.
+  claim if succeeds and result.has_ended() {
+    result.termination.may_terminate and result.notice?.end.moment == delivery.as_of
+  }
+
+  claim if succeeds {
+    (result.final_account is not none)
+      == (result.notice is not none and result.termination.may_terminate)
+  }
+
   contract.validate()
   local = contract.load_zone()
   notice_end = notices.find_end(contract, local, delivery)
