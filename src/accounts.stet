@@ -1,6 +1,7 @@
 // The final account: what's owed, one way or the other, if a notice ends the contract.
+import time
 import zone
-import ./amounts { Amount, Money, share_of }
+import ./amounts { Amount, Money, is_within_a_cent, share_of }
 import ./contracts { Contract }
 import ./losses { Loss }
 import ./payments
@@ -21,6 +22,97 @@ pub data FinalAccount {
   balance: Amount,  // The service pays this, or the league does if it's negative.
 }
 
+// Each place has the fate that the records give it, and a replacement is credited once at most,
+// where it was agreed, at its own worth, and only if it kicks off by the end.
+pub spec fn are_placed_by(
+  places: [Place],
+  contract: Contract,
+  local: zone.Zone,
+  schedule: [Promise],
+  delivery: Delivery,
+  end: Moment,
+) -> Bool {
+  opaque
+
+  places.size == schedule.size
+    and replacements.uses_each_once(places)
+    and every at, place in places {
+      place.follows_records(contract, local, schedule[at], schedule, delivery)
+        and if place.fate is :replaced(substitute) {
+          any event in delivery.replacements {
+            event.id == substitute.id
+              and event.kickoff <= end
+              and replacements.is_agreed(event, schedule[at], contract)
+              and event.is_valued_as(substitute.airing, contract, local)
+          }
+        }
+    }
+}
+
+// The worth that each place hands back.
+spec fn returned_worths(
+  places: [Place],
+  schedule: [Promise],
+  delivery: Delivery,
+  end: Moment,
+) -> [Int] {
+  range_list(0, places.size)
+    .map(
+      at => if places[at].fate is :lost | :replaced(_) | :not_needed
+          or schedule[at].latest_kickoff(delivery) <= end {
+        0
+      } else {
+        places[at].promised.points - places[at].shortfall()
+      }
+    )
+}
+
+// The final loss and rebate follow the usual rules. What's handed back is priced together with the
+// loss, and each place has its part of that.
+pub spec fn FinalAccount.prices_places(
+  self,
+  contract: Contract,
+  schedule: [Promise],
+  delivery: Delivery,
+  end: Moment,
+) -> Bool {
+  opaque
+
+  if @places.size != schedule.size { return false }
+
+  whole = @places.sum(place => place.promised.points)
+  lost = @places.sum(place => place.shortfall())
+  returned = returned_worths(@places, schedule, delivery, end)
+  whole > 0
+    and losses.prices_shortfalls(contract.fee, @places, @loss, @losses)
+    and @losses.sum(part => part.units) == @loss.units
+    and @rebate.units == losses.agreed_rebate(contract, @loss.units)
+    and @loss.units + @handed_back.units
+      == (2 * contract.fee.units * (lost + returned.sum()) + whole) / (2 * whole)
+    and @returns.size == @places.size
+    and @returns.sum(part => part.units) == @handed_back.units
+    and every at, part in @returns {
+      if returned[at] == 0 {
+        part == 0
+      } else {
+        is_within_a_cent(part, @handed_back.units, returned[at], returned.sum())
+      }
+    }
+}
+
+// The fee is all accounted for, and the balance leaves the service having paid just what's earned.
+pub spec fn FinalAccount.adds_up(
+  self,
+  contract: Contract,
+  received: Money,
+  today: time.Date,
+) -> Bool {
+  past = contract.installments.filter(installment => installment.due <= today)
+  @earned.units + @rebate.units + @handed_back.units == contract.fee.units
+    and @paid.units == past.sum(installment => installment.amount.units) - received.units
+    and @paid.units + @balance.units == @earned.units
+}
+
 // The contract has to have been validated.
 pub fn draw_up(
   contract: Contract,
@@ -29,6 +121,15 @@ pub fn draw_up(
   delivery: Delivery,
   end: Moment,
 ) -> FinalAccount {
+  claim if succeeds {
+    are_placed_by(result.places, contract, local, schedule, delivery, end)
+  }
+
+  claim if succeeds { result.prices_places(contract, schedule, delivery, end) }
+  claim if succeeds {
+    result.adds_up(contract, delivery.rebate_received, local.to_local(delivery.as_of).date)
+  }
+
   places = place_afresh(contract, local, schedule, delivery, end)
   Loss { total: loss, parts, .. } = losses.price(contract.fee, places, 0)
   rebate = losses.after_tolerance(loss, contract.fee, contract.tolerance)
@@ -36,7 +137,10 @@ pub fn draw_up(
   // Rounding this together with the loss keeps the two from adding up to more than the fee.
   returned =
     List.filled_by(places.size, at => returned_points(places[at], schedule[at], delivery, end))
-  gone = places.sum(place => place.lost_points()) + returned.sum()
+  prove returned == returned_worths(places, schedule, delivery, end)
+  lost: List<Int> = places.map(place => Int(place.lost_points()))
+  gone = lost.sum() + returned.sum()
+  prove lost.sum() == places.sum(place => place.shortfall())
   handed_back = share_of(contract.fee, gone, losses.promised_points(places)) - loss
 
   earned = contract.fee - rebate - handed_back
@@ -63,6 +167,10 @@ fn place_afresh(
   delivery: Delivery,
   end: Moment,
 ) -> List<Place> {
+  claim if succeeds {
+    result.size == schedule.size and are_placed_by(result, contract, local, schedule, delivery, end)
+  }
+
   var places = seasons.find_places(contract, local, schedule, delivery)
   in_time = delivery.replacements.filter(event => event.kickoff <= end)
   offers = replacements.value_all(contract, local, in_time)

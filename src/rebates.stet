@@ -163,6 +163,23 @@ pub fn revalue(
       == (result.notice is not none and result.termination.may_terminate)
   }
 
+  claim if succeeds and result.final_account is some(account) and result.notice is some(served) {
+    accounts.are_placed_by(
+      account.places,
+      contract,
+      contract.load_zone(),
+      schedule,
+      delivery,
+      served.end.moment,
+    )
+      and account.prices_places(contract, schedule, delivery, served.end.moment)
+      and account.adds_up(
+        contract,
+        delivery.rebate_received,
+        contract.load_zone().to_local(delivery.as_of).date,
+      )
+  }
+
   contract.validate()
   local = contract.load_zone()
   notice_end = notices.find_end(contract, local, delivery)

@@ -124,6 +124,8 @@ pub spec fn Promise.latest_kickoff(self, delivery: Delivery) -> Moment {
 }
 
 pub fn Promise.kicks_off_after(self, moment: Moment, delivery: Delivery) -> Bool {
+  claim result == (@latest_kickoff(delivery) > moment)
+
   (delivery.played.first_where(entry => entry.id == @id)?.kickoff else @kickoff) > moment
 }
 
