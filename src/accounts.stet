@@ -1,7 +1,7 @@
 // The final account: what's owed, one way or the other, if a notice ends the contract.
 import time
 import zone
-import ./amounts { Amount, Money, is_within_a_cent, share_of }
+import ./amounts { Amount, Money, is_within_a_cent, percent_in_cents, share_of }
 import ./contracts { Contract }
 import ./losses { Loss }
 import ./payments
@@ -113,6 +113,57 @@ pub spec fn FinalAccount.adds_up(
     and @paid.units + @balance.units == @earned.units
 }
 
+// The worth that the service gets in a place by the end, up to what it was promised. A game that
+// wasn't needed keeps its share of the fee, and no replacement that's credited is after the end.
+spec fn kept_worth(place: Place, promise: Promise, delivery: Delivery, end: Moment) -> Int {
+  if place.fate is :not_needed { return place.promised.points }
+
+  airing = place.shown() else return 0
+  is_in_time = place.fate is :replaced(_) or promise.latest_kickoff(delivery) <= end
+  if is_in_time { min(airing.points, place.promised.points) } else { 0 }
+}
+
+// Apart from the loss that it bears under the tolerance, the service pays for just what it gets by
+// the end, to the nearest cent. So it pays for nothing that it hands back, and the league has no
+// worth taken off twice.
+pub spec fn FinalAccount.bills_what_is_kept(
+  self,
+  contract: Contract,
+  schedule: [Promise],
+  delivery: Delivery,
+  end: Moment,
+) -> Bool {
+  opaque
+
+  if @places.size != schedule.size { return false }
+
+  whole = @places.sum(place => place.promised.points)
+  kept = range_list(0, @places.size).sum(at => kept_worth(@places[at], schedule[at], delivery, end))
+  borne = @loss.units - @rebate.units
+  0 <= borne <= percent_in_cents(contract.fee, contract.tolerance.percent())
+    and -whole <= 2 * ((@earned.units - borne) * whole - contract.fee.units * kept) <= whole
+}
+
+// Of the first `size` places, all of the worth is kept, lost or handed back, and none of it twice.
+proof fn worth_is_counted_once(
+  places: [Place],
+  schedule: [Promise],
+  delivery: Delivery,
+  end: Moment,
+  size: Int,
+) {
+  require 0 <= size <= places.size, places.size == schedule.size
+
+  claim places[..size].sum(place => place.promised.points)
+    == range_list(0, size).sum(at => kept_worth(places[at], schedule[at], delivery, end))
+      + places[..size].sum(place => place.shortfall())
+      + returned_worths(places, schedule, delivery, end)[..size].sum()
+
+  if size > 0 {
+    worth_is_counted_once(places, schedule, delivery, end, size - 1)
+  }
+}
+
 // The contract has to have been validated.
 pub fn draw_up(
   contract: Contract,
@@ -126,6 +177,7 @@ pub fn draw_up(
   }
 
   claim if succeeds { result.prices_places(contract, schedule, delivery, end) }
+  claim if succeeds { result.bills_what_is_kept(contract, schedule, delivery, end) }
   claim if succeeds {
     result.adds_up(contract, delivery.rebate_received, local.to_local(delivery.as_of).date)
   }
@@ -143,6 +195,7 @@ pub fn draw_up(
   prove lost.sum() == places.sum(place => place.shortfall())
   handed_back = share_of(contract.fee, gone, losses.promised_points(places)) - loss
 
+  proof worth_is_counted_once(places, schedule, delivery, end, places.size)
   earned = contract.fee - rebate - handed_back
   today = local.to_local(delivery.as_of).date
   paid = payments.paid_by(contract.installments, today) - delivery.rebate_received

@@ -173,6 +173,7 @@ pub fn revalue(
       served.end.moment,
     )
       and account.prices_places(contract, schedule, delivery, served.end.moment)
+      and account.bills_what_is_kept(contract, schedule, delivery, served.end.moment)
       and account.adds_up(
         contract,
         delivery.rebate_received,
