@@ -35,3 +35,17 @@ shared=$((matches / 10))
 tr -d , < statement | grep -x "Rebate  *$((50 * shared + 20 * (matches - shared))).00"
 grep -x 'Right to terminate: no' statement
 if grep 'Too many placings' statement; then exit 1; fi
+
+# As many matches again are still to come when a notice ends the contract, so each is worth 50. The
+# final account gives every lost place a morning, and hands back the rest.
+later='"kickoff": "2027-06-01T20:00:00Z"'
+echo "[$(events match "$evening") $(events later "$later" | sed "$last_line")]" > schedule.json
+sed 's/"minimums"/"terminate_above_percent": 5, &/' contract.json > limited.json
+sed 's/"2027-11-01T00:00:00Z"/"2027-05-02T23:59:59Z", "notice_served": "2027-05-02"/' \
+  delivery.json > noticed.json
+
+"$PROGRAM" limited.json schedule.json noticed.json | tr -d , > statement
+grep -x 'Notice: the contract ended on 2027-05-02' statement
+grep -x "Final rebate  *$((10 * matches)).00" statement
+grep -x "Handed back  *$((50 * matches)).00" statement
+grep -x "Service pays  *$((40 * matches)).00" statement
