@@ -186,17 +186,25 @@ pub fn draw_up(
   Loss { total: loss, parts, .. } = losses.price(contract.fee, places, 0)
   rebate = losses.after_tolerance(loss, contract.fee, contract.tolerance)
 
-  // Rounding this together with the loss keeps the two from adding up to more than the fee.
   returned =
     List.filled_by(places.size, at => returned_points(places[at], schedule[at], delivery, end))
   prove returned == returned_worths(places, schedule, delivery, end)
   lost: List<Int> = places.map(place => Int(place.lost_points()))
   gone = lost.sum() + returned.sum()
   prove lost.sum() == places.sum(place => place.shortfall())
-  handed_back = share_of(contract.fee, gone, losses.promised_points(places)) - loss
-
   proof worth_is_counted_once(places, schedule, delivery, end, places.size)
+
+  // Rounding this together with the loss keeps the two from adding up to more than the fee.
+  handed_back = share_of(contract.fee, gone, losses.promised_points(places)) - loss
   earned = contract.fee - rebate - handed_back
+
+  // No claim needs this step, but without it a negative figure would only be caught by a panic.
+  prove handed_back >= 0 and earned >= 0 by {
+    prove every points in returned { points >= 0 }
+    prove returned.sum() >= 0
+    unfold losses.prices_shortfalls(contract.fee, places, loss, parts)
+  }
+
   today = local.to_local(delivery.as_of).date
   paid = payments.paid_by(contract.installments, today) - delivery.rebate_received
   FinalAccount {
