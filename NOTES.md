@@ -1,8 +1,9 @@
 # Notes
 
 ## Open questions for the owner
-This has the answer that the program gives today, which follows the ticket.
-- **Should the tolerance apply to a loss on a match that's after a notice's end?** Such a match is handed back in full if the league leaves it alone. If the league cancels or downgrades it, that worth is a loss instead, and the tolerance applies. So the league can earn more, by up to the tolerance, by canceling a match that the service would never have shown.
+Each has the answer that the program gives today.
+- **Should a match that still counts in its own place be refused as a replacement, or just not credited?** The ticket lets any promised match be a replacement, but one that's delivered by the last day, still to come or "if needed" would then count in two places, against rule 1. So if it could fill a lost place, the season is refused, as it was before. Leaving it uncredited could break rule 17: without it the minimums may be out of reach, and the other replacements then go where they earn the league more.
+- **May a game that its series didn't need be staged anyway, as a replacement?** It may, and it's credited as it would be under a made-up id. Its own place still reads "not needed", and keeps its share of the fee.
 
 ## Rules that must always hold
 1. One delivered match fills at most one promised place.
@@ -20,6 +21,8 @@ This has the answer that the program gives today, which follows the ticket.
 13. The service never pays for what it hands back, and no worth is both lost and handed back.
 14. Earned, the final rebate and what's handed back add up to the fee, and none is negative.
 15. A notice ends the contract only if the right to terminate stands at the end.
+16. The tolerance applies to every loss, even on a match after a notice's end.
+17. A match earns the league no more under its own id than it would under a made-up one.
 
 ## Other rules
 - A conditional game is *undecided* unless its series has an end on record, or is abandoned, or it or a later game of that series has been played. That means listed in `played`, with a kickoff at or before `as_of`.
@@ -32,6 +35,8 @@ This has the answer that the program gives today, which follows the ticket.
 - A game that its series reached is still to come until its kickoff, even if the series' end is already on record.
 - A promised match that's put off beyond the last day is lost, unless it's an undecided game. A replacement that the service accepted may be on any day.
 - A match that's better than promised doesn't offset another. Within one match, a better hour does offset lost exclusivity.
+- A replacement with a promise's id is that match. It has to have the promise's category, and if it's also in `played`, the same moment of kickoff and the same exclusivity. That holds even if the service turned it down. What `played` leaves out is as promised, but a replacement is exclusive unless it says otherwise.
+- Listing a match as a replacement doesn't change what became of its own place, or show that a conditional game was needed. While that place is delivered, still to come or "if needed", the season is refused if the match could fill a lost place, and otherwise the match isn't credited.
 - If a replacement was accepted for several places, the program chooses: minimums first, and then the most credit. Minimums come first even if the loss then passes the limit.
 - If the minimums can't all be met, the placing with the most credit says which are missed. So a statement can show one as missed that could have been met by itself.
 - A season that's too entangled for the search to tell whether its minimums can be met is refused. The very largest seasons may take minutes.
