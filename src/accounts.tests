@@ -23,6 +23,12 @@ test "a season that hasn't begun is handed back whole, with no tolerance" {
   expect found.earned == 0 and found.paid == 600 and found.balance == -600
 }
 
+test "canceling matches after the end lets the league keep the tolerance, and no more" {
+  canceled: List<Text> = each(["r1"], ["r1", "r2", "d", "f"])
+  found = account(schedule(), Delivery { ..in_april(), canceled })
+  expect found.loss + found.handed_back == 1000 and found.earned == 50
+}
+
 test "a match is handed back by its new kickoff, if that's after the end" {
   derby = Promise {
     ..promise("a", "derby"),
