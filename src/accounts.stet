@@ -235,6 +235,7 @@ fn place_afresh(
   var places = seasons.find_places(contract, local, schedule, delivery)
   in_time = delivery.replacements.filter(event => event.kickoff <= end)
   offers = replacements.value_all(contract, local, in_time)
+  replacements.check_offers_are_free(contract, places, offers)
 
   // With no minimums to meet, the search's first placing is the best, so it's never cut short.
   chosen = placing.choose(Contract { ..contract, minimums: [] }, places, offers)

@@ -13,6 +13,9 @@ pub type Problem =
   | promised_after_last_day(id: Text)
   | played_and_canceled(id: Text)
   | played_after_series_ended(id: Text)
+  | replacement_of_other_category(id: Text)
+  | replacement_differs_from_played(id: Text)
+  | counted_in_two_places(id: Text)
   | ended_and_abandoned(series: Text)
   | series_result_missing(id: Text)
   | worthless_schedule
@@ -38,6 +41,12 @@ pub Problem is Shown {
       :played_and_canceled(id) => "\"{id}\" is listed as both played and canceled"
       :played_after_series_ended(id) =>
         "\"{id}\" is listed as played, but its series ended before it"
+      :replacement_of_other_category(id) =>
+        "\"{id}\" has one category in the schedule, and another as a replacement"
+      :replacement_differs_from_played(id) =>
+        "\"{id}\" has one kickoff or exclusivity as played, and another as a replacement"
+      :counted_in_two_places(id) =>
+        "\"{id}\" still counts in its own place, so it can't be accepted for another"
       :ended_and_abandoned(series) =>
         "the series \"{series}\" is listed as both ended and abandoned"
       :series_result_missing(id) =>

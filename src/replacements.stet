@@ -1,6 +1,7 @@
 // Which replacement may fill which place. The module placing chooses among those that may.
 import zone
 import ./contracts { Airing, Contract }
+import ./problems { Problem }
 import ./seasons { Acceptance, Place, Promise, Replacement, Substitute }
 
 // A replacement, as the contract values it.
@@ -34,6 +35,22 @@ pub fn Offer.may_fill(self, place: Place, contract: Contract) -> Bool {
   place.fate is :lost
     and is_accepted
     and contract.allows_replacement(place.promised.category, @airing.category)
+}
+
+// A match that still counts in its own place can't fill another as well. It isn't just left out,
+// since that could put the minimums out of reach, and so free the other offers to earn more.
+pub fn check_offers_are_free(contract: Contract, places: [Place], offers: [Offer]) {
+  var counted = Set<Text>()
+  for place in places {
+    if place.fate is :delivered(_) | :to_come | :if_needed { counted.add(place.id) }
+  }
+
+  lost = places.filter(place => place.fate is :lost)
+  for offer in offers {
+    if counted.has(offer.id) and lost.any(place => offer.may_fill(place, contract)) {
+      fail Problem.counted_in_two_places(offer.id)
+    }
+  }
 }
 
 pub spec fn uses_each_once(places: [Place]) -> Bool {

@@ -24,7 +24,7 @@ pub data Played { id: Text, kickoff: Moment? = none, is_exclusive: Bool? = none 
 // Which promises the service agreed that a replacement may stand in for. It fills at most one.
 pub type Acceptance = no | for_any | for_one_of(List<Text>)
 
-// An event from outside the schedule, offered in place of a match that was lost.
+// An event that's offered in place of a match that was lost. With a promise's id, it's that match.
 pub data Replacement {
   id: Text,
   category: Text,
@@ -102,9 +102,6 @@ pub spec fn have_distinct_ids(schedule: [Promise], events: [Replacement]) -> Boo
     and (every j in 0..events.size {
       every i in 0..j { events[i].id != events[j].id }
     })
-    and every promise in schedule {
-      every event in events { promise.id != event.id }
-    }
 }
 
 pub spec fn Promise.is_beyond_series_end(self, delivery: Delivery) -> Bool {
@@ -254,6 +251,7 @@ pub fn find_places(
   }
 
   check_names(schedule, delivery)
+  check_offered_matches(schedule, delivery)
 
   reached = games_reached(schedule, delivery)
   var places = List<Place>()
@@ -283,9 +281,8 @@ fn check_names(schedule: [Promise], delivery: Delivery) {
   }
 
   promised_ids = schedule.map(promise => promise.id)
-
-  // A promised match has a place of its own, so it can't also be a replacement.
-  check_distinct(:event, promised_ids + delivery.replacements.map(replacement => replacement.id))
+  check_distinct(:event, promised_ids)
+  check_distinct(:event, delivery.replacements.map(replacement => replacement.id))
 
   promised = Set.of(promised_ids)
   check_references(:event, delivery.played.map(played => played.id), id => promised.has(id))
@@ -301,6 +298,21 @@ fn check_names(schedule: [Promise], delivery: Delivery) {
   check_references(:series, delivery.series_abandoned, name => series.has(name))
   for name in delivery.series_abandoned {
     if delivery.series_ended_after.has(name) { fail Problem.ended_and_abandoned(name) }
+  }
+}
+
+// A replacement with a promise's id is that match, so their records have to agree.
+fn check_offered_matches(schedule: [Promise], delivery: Delivery) {
+  promises = Map.of(schedule, promise => (promise.id, promise))
+  for event in delivery.replacements {
+    promise = promises.get(event.id) else continue
+    if event.category != promise.category { fail Problem.replacement_of_other_category(event.id) }
+
+    played = delivery.played.first_where(entry => entry.id == promise.id) else continue
+    if event.kickoff != (played.kickoff else promise.kickoff)
+        or event.is_exclusive != (played.is_exclusive else promise.is_exclusive) {
+      fail Problem.replacement_differs_from_played(event.id)
+    }
   }
 }
 
