@@ -6,6 +6,7 @@ import ./amounts { Money }
 import ./contracts { Contract }
 import ./payments { Settlement }
 import ./placing { default_effort }
+import ./problems { Problem }
 import ./rebates { Statement, revalue }
 import ./seasons { Delivery, Place, Promise }
 import ./termination { Verdict }
@@ -603,5 +604,93 @@ test "at every stage of a notice, the statement or the refusal is the model's" (
     for (now, seconds_past_now) in [(eve, 59), (eve + 1, 0), (end, 58), (end, 59), (end + 1, 0)] {
       World { ..world, now, seconds_past_now }.expect_notice(served)
     }
+  }
+}
+
+// The same season, in which some of the extras are fixtures, under the fixtures' ids. Their records
+// nearly always agree.
+fn World.with_fixtures_offered(self, edit rng: random.Rng) -> World {
+  var world = copy self, fixtures = copy @fixtures
+  rng.shuffle(edit fixtures)
+  for edit extra in world.extras {
+    if rng.below(3) == 0 { continue }
+
+    one = fixtures.pop() else break
+    agreed = one.played else Game { ..extra.game, class: one.promised.class }
+    extra.id = one.id
+    extra.game = match rng.below(30) {
+      0 => Game { ..agreed, class: extra.game.class }
+      1 => Game { ..agreed, start: extra.game.start }
+      2 => Game { ..agreed, is_exclusive: extra.game.is_exclusive }
+      else => agreed
+    }
+  }
+
+  world
+}
+
+// Every reason to refuse the fixtures that are offered as extras.
+fn World.offer_problems(self) -> List<Problem> {
+  lineup = @lineup_before_extras()
+  var found = List<Problem>()
+  for extra in @extras {
+    own = @fixtures.find_where(one => one.id == extra.id) else continue
+    if extra.game.class != @fixtures[own].promised.class {
+      found.push(:replacement_of_other_category(extra.id))
+    } else if @fixtures[own].played is some(game) and game != extra.game {
+      found.push(:replacement_differs_from_played(extra.id))
+    } else if lineup[own] is not none
+        and List.filled_by(lineup.size, at => @may_place(extra, at, lineup)).has(true) {
+      found.push(:counted_in_two_places(extra.id))
+    }
+  }
+
+  found
+}
+
+// Returns none if the season gets a statement.
+fn World.refusal(self) -> Problem? {
+  _ = revalue(@contract(), @schedule(), @delivery()) catch problem { return problem }
+  none
+}
+
+// A notice that was served on the day of the valuation.
+fn World.served_today(self, edit rng: random.Rng) -> Served {
+  Served { day: @day_of(@now), cure_days: rng.below(4) }
+}
+
+test "with promised matches as replacements, the statement or the refusal is the model's" (
+  seed: u64,
+) {
+  var rng = random.new(seed)
+  for _ in 0..20 {
+    world = random_world(edit rng).with_fixtures_offered(edit rng)
+    if world.refusal() is some(problem) {
+      expect world.offer_problems().has(problem)
+      continue
+    }
+
+    expect world.offer_problems().is_empty()
+    statement = revalue(world.contract(), world.schedule(), world.delivery())
+    expect world.expect_figures(statement) == world.best_possible()
+    world.expect_notice(world.served_today(edit rng))
+  }
+}
+
+// This doesn't use the model. The made-up ids sort as the others do, so they settle ties alike.
+test "a match earns just what it would under a made-up id, or the season is refused" (seed: u64) {
+  var rng = random.new(seed)
+  for drawn in List.filled_by(10, _ => random_world(edit rng)) + [contested_world(edit rng)] {
+    var world = drawn.with_fixtures_offered(edit rng)
+    world.notice = world.served_today(edit rng)
+    if world.refusal() is not none { continue }
+
+    var made_up = copy world
+    for edit extra in made_up.extras { extra.id += " again" }
+    own = revalue(world.contract(), world.schedule(), world.delivery())
+    other = revalue(made_up.contract(), made_up.schedule(), made_up.delivery())
+    expect own.losses == other.losses and own.settlement == other.settlement
+    expect own.termination == other.termination
+    expect own.final_account?.balance == other.final_account?.balance
   }
 }
