@@ -45,6 +45,9 @@ pub fn revalue(
     result.places.size == schedule.size and replacements.uses_each_once(result.places)
   }
 
+  // A promised match that's offered as a replacement is the same match in all of its records.
+  claim if succeeds { delivery.offers_matches_as_recorded(schedule) }
+
   // Each place has the fate that the records give it, and the worth that the contract does.
   claim if succeeds {
     every at, place in result.places {

@@ -37,28 +37,56 @@ pub fn Offer.may_fill(self, place: Place, contract: Contract) -> Bool {
     and contract.allows_replacement(place.promised.category, @airing.category)
 }
 
+// No offer that may fill a place is a match that counts in its own.
+spec fn are_free(contract: Contract, places: [Place], offers: [Offer]) -> Bool {
+  every offer in offers {
+    every own in places {
+      if own.id == offer.id and own.fate is :delivered(_) | :to_come | :if_needed {
+        every place in places { not offer.may_fill(place, contract) }
+      }
+    }
+  }
+}
+
 // A match that still counts in its own place can't fill another as well. It isn't just left out,
 // since that could put the minimums out of reach, and so free the other offers to earn more.
 pub fn check_offers_are_free(contract: Contract, places: [Place], offers: [Offer]) {
+  claim succeeds == are_free(contract, places, offers)
+
   var counted = Set<Text>()
-  for place in places {
+  for at, place in places {
+    invariant every id: Text {
+      counted.has(id) == any own in places[..at] {
+        own.id == id and own.fate is :delivered(_) | :to_come | :if_needed
+      }
+    }
+
     if place.fate is :delivered(_) | :to_come | :if_needed { counted.add(place.id) }
   }
 
   lost = places.filter(place => place.fate is :lost)
-  for offer in offers {
+  for at, offer in offers {
+    invariant are_free(contract, places, offers[..at])
+
+    prove lost.any(place => offer.may_fill(place, contract))
+      == places.any(place => offer.may_fill(place, contract))
     if counted.has(offer.id) and lost.any(place => offer.may_fill(place, contract)) {
       fail Problem.counted_in_two_places(offer.id)
     }
   }
 }
 
+// The id of the match that the service gets in this place, or is still due to get.
+spec fn match_in(place: Place) -> Text? {
+  if place.fate is :replaced(substitute) { return substitute.id }
+  if place.shown() is none { none } else { place.id }
+}
+
+// No match counts in two places, whether as itself or as a replacement.
 pub spec fn uses_each_once(places: [Place]) -> Bool {
   every i in 0..places.size {
     every j in 0..places.size {
-      if i != j and places[i].fate is :replaced(one) and places[j].fate is :replaced(other) {
-        one.id != other.id
-      }
+      if i != j and match_in(places[i]) is some(id) { match_in(places[j]) != id }
     }
   }
 }
@@ -87,6 +115,8 @@ pub fn fill(
   proved require every j in 0..offers.size {
     every i in 0..j { offers[i].id != offers[j].id }
   }
+
+  proved require uses_each_once(places) and are_free(contract, places, offers)
 
   claim uses_each_once(places)
   claim places.size == (old places).size

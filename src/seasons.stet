@@ -104,6 +104,23 @@ pub spec fn have_distinct_ids(schedule: [Promise], events: [Replacement]) -> Boo
     })
 }
 
+// A replacement with a promise's id has its category, and agrees with any entry in `played`.
+pub spec fn Delivery.offers_matches_as_recorded(self, schedule: [Promise]) -> Bool {
+  opaque
+
+  every event in @replacements {
+    every promise in schedule {
+      if event.id == promise.id {
+        event.category == promise.category
+          and if @played.first_where(one => one.id == promise.id) is some(entry) {
+            event.kickoff == promise.latest_kickoff(self)
+              and event.is_exclusive == (entry.is_exclusive else promise.is_exclusive)
+          }
+      }
+    }
+  }
+}
+
 pub spec fn Promise.is_beyond_series_end(self, delivery: Delivery) -> Bool {
   @if_series_reaches is some(condition)
     and delivery.series_ended_after.get(condition.series) is some(last_game)
@@ -223,6 +240,7 @@ pub fn find_places(
   delivery: Delivery,
 ) -> List<Place> {
   claim if succeeds { have_distinct_ids(schedule, delivery.replacements) }
+  claim if succeeds { delivery.offers_matches_as_recorded(schedule) }
   claim if succeeds {
     result.size == schedule.size and every at, place in result {
       place.id == schedule[at].id
@@ -303,6 +321,9 @@ fn check_names(schedule: [Promise], delivery: Delivery) {
 
 // A replacement with a promise's id is that match, so their records have to agree.
 fn check_offered_matches(schedule: [Promise], delivery: Delivery) {
+  proved require have_distinct_ids(schedule, delivery.replacements)
+  claim succeeds == delivery.offers_matches_as_recorded(schedule)
+
   promises = Map.of(schedule, promise => (promise.id, promise))
   for event in delivery.replacements {
     promise = promises.get(event.id) else continue
