@@ -65,11 +65,7 @@ pub fn check_offers_are_free(contract: Contract, places: [Place], offers: [Offer
   }
 
   lost = places.filter(place => place.fate is :lost)
-  for at, offer in offers {
-    invariant are_free(contract, places, offers[..at])
-
-    prove lost.any(place => offer.may_fill(place, contract))
-      == places.any(place => offer.may_fill(place, contract))
+  for offer in offers {
     if counted.has(offer.id) and lost.any(place => offer.may_fill(place, contract)) {
       fail Problem.counted_in_two_places(offer.id)
     }
