@@ -49,3 +49,17 @@ grep -x 'Notice: the contract ended on 2027-05-02' statement
 grep -x "Final rebate  *$((10 * matches)).00" statement
 grep -x "Handed back  *$((50 * matches)).00" statement
 grep -x "Service pays  *$((40 * matches)).00" statement
+
+# The first matches are all put off beyond the last day, to a morning, and accepted under their own
+# ids. Each loses a fifth of its 50, and the others are played as promised.
+november='"kickoff": "2027-11-06T09:00:00Z"'
+cat > late.json <<END
+{"as_of": "2027-11-07T00:00:00Z", "played": [
+$(events match "$november" | sed 's/ "category": "regular",//')
+$(seq "$matches" | sed 's/.*/{"id": "later&"},/' | sed "$last_line")], "replacements": [
+$(events match "$november, $accepted" | sed "$last_line")]}
+END
+
+"$PROGRAM" contract.json schedule.json late.json | tr -d , > statement
+grep -x "Rebate  *$((10 * matches)).00" statement
+test "$(grep -c ' by match' statement)" -eq "$matches"
