@@ -51,7 +51,7 @@ Each has the answer that the program gives today.
 - A loss has to pass the tolerance or the loss limit, and not just reach it. The limit applies to the loss before the tolerance.
 - The total loss, the tolerance and the limit are each rounded once, to the cent, with half a cent going up. Odd cents of a split go to the largest remainders, and then to the earliest listed.
 - A loss may be exactly a tenth above `least_loss`, and any way above it if there's no rebate. A rebate counts here even if it has already been received. If the tolerance lies between the two figures, the season is refused as too close to call, whatever the gap.
-- Ids and the minimums' names, and not the order of the input, settle a tie between placings, and which one a search that's cut short finds.
+- Ids and the minimums' names, and not the order of the input, settle a tie between placings, and which one a search that's cut short finds. A match's own id does that as any other would, so there rule 17 is about a made-up id that sorts alike.
 - A replacement that can fill no place, such as one that the service turned down, is listed as not credited and changes nothing else.
 - An installment that's due on the day of the valuation, or earlier, is taken as paid.
 - If the service has already received more than the rebate now is, the statement shows what it has to pay back.
