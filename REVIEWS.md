@@ -1,5 +1,44 @@
 # Reviews
 
+## 2027-01-09, second review, at 4d2cac1
+**One bug found.** The examples change the files in example/. *Evening* is 2027-03-06T20:00:00Z, *afternoon* is 2027-03-06T15:00:00Z, and *morning* is 2027-03-08T10:00:00Z.
+
+### Bug: a season of 380 matches with one minimum takes up to two minutes, and is then overcharged or refused
+**Input.**
+- The contract has a tolerance of `{"deductible": 0}`, and one minimum: `{"name": "playoffs", "count": 8, "categories": ["playoff"]}`.
+- The schedule has m1 to m23 (playoff, morning), m24 to m92 (derby, morning) and m93 to m380 (regular, evening).
+- The delivery has the example's `as_of`, m93 to m380 in `played`, and 100 replacements, all accepted for any: r1 to r40 (playoff, afternoon), r41 to r60 (playoff, evening), r61 to r70 (playoff, evening, shared) and r71 to r100 (derby, morning, shared).
+
+**The right answer** can be found by hand. Put `count` playoffs in playoff places, the shared ones first, and fill the other playoff places with derbies. The best of the rest go to the derbies' places. For counts of 8 and 11, I accepted each replacement for that place alone, and the program gave the figures below at once. They equal the floors that it reports, so no placing is better.
+
+**What the program did,** with nothing else running:
+
+| `count` | Right rebate | The program's answer | Time |
+|-|-|-|-|
+| 8 | 234,326.82 | 240,493.32, with "Too many placings to try them all" | 85 s |
+| 9 | 240,493.32 | right | 113 s |
+| 10 | 246,659.82 | right | under 0.1 s |
+| 11 | 258,992.81 | refused: 308,324.77 is more than a tenth above the floor | 53 s |
+
+Every count from 2 to 9 took over a minute, and counts of 4 to 6 and 11 to 15 were refused.
+
+**Why it's a bug.** The warning and the refusal follow NOTES.md, but the time doesn't. It allows minutes to "the very largest seasons", and README.md promises "some seconds" short of about a thousand replacements under dozens of minimums. This has a hundred, of four kinds, under one. It's rare: I found it by aiming at minimums that cost credit, and none of 1,300 random late finishes of 380 matches took over 8 seconds. But larger ones with one minimum met it by chance: 41 seconds with 259 matches put off, and 223 seconds with 1,530.
+
+### What I tried
+I looked where the first review didn't: at minimums that can only just be met, and at the library as a caller gets it.
+- About 800 seasons of 16 to 2,430 matches, raising their minimums step by step toward the most that can be met. Also about 18,000 seasons with one minimum and many ties, and 1,800 that finish late. None panicked.
+- 5,000 seasons of 24 to 70 matches, each under three shuffles of the replacements' ids and the minimums' names. The verdicts agreed, and no loss was below another run's floor.
+- About 120 odd values for acceptances, tolerances, clock times, offsets, zones and series. Also a byte order mark, pipes for files, swapped files, a negative Paid, and line breaks in names. None gave a wrong figure.
+- The library: README.md's example compiles inside the project, and a small season gets the same answer at efforts from 0 to the largest.
+
+### For the owner to decide
+The first review's seven cases are still open. These are new, and the one that matters most is first.
+
+1. **Valuing a season back at a notice's end can bill the service for a game after that end.** Set `cure_days` to 30 and `notice_served` to 2027-03-08. The refusal says to value the season at 2027-04-07T23:59:59+01:00, so set `as_of` to that. The service pays 240,000.00. That includes 1,200,000.00 for playoff-5, on 11 May, which reads "not needed" although playoff-4 hasn't kicked off yet. Without `series_ended_after`, which nobody could have known in April, the league pays 960,000.00. README.md warns that cancellations carry no dates, but not that a series' end has none. Should a game after the end be handed back even if it's not needed?
+2. **No other project can import the library.** SPEC.md asks for a library, but `stet add` refuses the project's folder ("The source has no `rebates.stet`") and src/ ("None of the source's modules is marked `pub module`"). An import by path is refused as `outside-package`, and a release for Python has no exports. That leaves copying the source files into the caller's project, which README.md doesn't say. Should it be a package?
+3. **A minimum's name can decide whether a season of 20 matches gets a statement.** Promise m1 to m10 (derby) and m11 to m20 (all_stars), all in the evening and all lost. Accept for any r1 to r5 (derby, evening), r6 to r10 (derby, morning), r11 to r20 (regular, evening) and r21 to r25 (regular, evening, shared). The minimums are "exclusive" (20, `exclusive_only`), "prime" (16 in that slot) and "derbies" (5 of that category). The first two plainly can't both be met, since only 15 of the 20 exclusive events are in prime time. But the season is refused, with "too many ways to share the replacements". Rename "derbies" to "top derbies", and it gets a statement at once, with a right to terminate. NOTES.md allows refusing a season that's too entangled. Should one this small count as that?
+4. **A replacement for a match of no weight can be left out, though nothing competes with it.** Add a category "friendly" of weight 0, with a minimum of one. Promise "z-friendly" (evening), and accept "a-rematch" (friendly, evening) for it alone. The match reads "lost", the replacement isn't credited, and the minimum reads "missed". No money moves, and it needs another minimum to be missed too, so the verdict stands. But the service could cite a ground that isn't true. Should a replacement always take an empty place that it may fill?
+
 ## 2027-01-09, at 72045b0
 **No bug found.**
 
