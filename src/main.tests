@@ -396,15 +396,36 @@ test "the final account places the replacements afresh" with scenarios {
   })
 }
 
-test "a game that wasn't needed isn't handed back" with scenarios {
+// The whole season's records, with a notice that was served on 8 March.
+fn looking_back(moment: Str, text: Str) -> Text { with_notice("2027-03-08", as_of(moment, text)) }
+
+test "a game after the end is handed back, whether or not its series needed it" with scenarios {
   in_march(() => {
-    found =
-      rows(run_on(march().replace(`"played"`, `"series_ended_after": {"playoff": 4}, "played"`)))
+    (text, outcome) = each(
+      (looking_back(march_end, delivery), "not needed"),
+      (looking_back(march_end, open_series()), "if needed"),
+      (march().replace(`"played"`, `"series_ended_after": {"playoff": 4}, "played"`), "not needed"),
+    )
+    found = rows(run_on(text))
+    expect found.has("Loss 1,860,000.00")
     expect found.filter(row => row.starts_with("playoff-5"))
-      == ["playoff-5 playoff, prime not needed 0.00"]
+      == ["playoff-5 playoff, prime {outcome} 0.00", "playoff-5 {outcome} 0.00 1,200,000.00"]
     expect final_totals(found)
-      == "Final loss 4,860,000.00; Final rebate 4,560,000.00; Handed back 1,200,000.00; "
-        + "Earned 6,240,000.00; Paid 6,000,000.00; Service pays 240,000.00"
+      == "Final loss 4,860,000.00; Final rebate 4,560,000.00; Handed back 2,400,000.00; "
+        + "Earned 5,040,000.00; Paid 6,000,000.00; League pays 960,000.00"
+  })
+}
+
+test "a game that wasn't needed keeps its share only if it's promised by the end" with scenarios {
+  with_example(() => {
+    write_file("c", with_cure_days(63))
+    eve = rows(run_on(looking_back("2027-05-10T23:59:59+01:00", delivery)))
+    expect eve.has("playoff-5 not needed 0.00 1,200,000.00") and eve.has("Handed back 1,200,000.00")
+    expect eve.last() == "Service pays 240,000.00"
+
+    write_file("c", with_cure_days(64))
+    on_the_day = rows(run_on(looking_back("2027-05-11T23:59:59+01:00", delivery)))
+    expect on_the_day.has("Handed back 0.00") and on_the_day.last() == "Service pays 1,440,000.00"
   })
 }
 
