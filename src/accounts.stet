@@ -114,9 +114,10 @@ pub spec fn FinalAccount.adds_up(
 }
 
 // The worth that the service gets in a place by the end, up to what it was promised. A game that
-// wasn't needed keeps its share of the fee, and no replacement that's credited is after the end.
+// wasn't needed counts as if it had been played as promised, and no replacement that's credited is
+// after the end.
 spec fn kept_worth(place: Place, promise: Promise, delivery: Delivery, end: Moment) -> Int {
-  if place.fate is :not_needed { return place.promised.points }
+  if place.fate is :not_needed and promise.kickoff <= end { return place.promised.points }
 
   airing = place.shown() else return 0
   is_in_time = place.fate is :replaced(_) or promise.latest_kickoff(delivery) <= end

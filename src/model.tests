@@ -534,7 +534,8 @@ fn World.expect_final_account(self, account: FinalAccount, end_day: Int) {
   returned = List.filled_by(@fixtures.size, at => {
     one = @fixtures[at]
     is_later = @day_of((one.played else one.promised).start) > end_day
-    if unreplaced[at] is not none and is_later { @worth(one.promised) - lost[at] } else { 0 }
+    is_lost = unreplaced[at] is none and not @is_excused(one)
+    if is_later and not is_lost { @worth(one.promised) - lost[at] } else { 0 }
   })
 
   loss = @cents(lost.sum(), @whole_worth())
