@@ -8,7 +8,7 @@ Each has the answer that the program gives today.
 ## Rules that must always hold
 1. One delivered match fills at most one promised place.
 2. A replacement counts only where the service accepted it, and a final is replaced only by an event that the contract accepts as its equal.
-3. A game that wasn't needed, because its series ended early, earns no rebate.
+3. A game that wasn't needed, because its series ended early, earns no rebate, and isn't billed if it's promised for after a notice's end.
 4. A season that's delivered as promised earns no rebate and no right to terminate.
 5. A loss within the tolerance earns no rebate. The rebate is never more than the loss, and the loss is never more than the fee.
 6. Every cent of the rebate reaches the service exactly once, and no installment goes below zero. The remaining installments share it in proportion, and only what they can't absorb is refunded. Once a notice has ended the contract, the final account's balance is the only thing to pay.
@@ -47,7 +47,7 @@ Each has the answer that the program gives today.
 - Where slots overlap, a minimum's hours are judged alike for promises, played matches and replacements. The statement names only the first covering slot, so a match that's moved within it reads "as promised", even if it leaves another slot that a minimum names.
 - A minimum counts the promised places of its categories, if what fills each is of those categories or the place's equal, and meets its hours and exclusivity. So a derby in a regular match's place doesn't count as a derby.
 - A missed minimum costs no money. It gives the right to terminate, which takes a notice to use. Losses earn a rebate whether or not the minimums are met.
-- A series that ends early lowers a minimum only as far as it puts it out of reach. Its unneeded games keep their share of the fee.
+- A series that ends early lowers a minimum only as far as it puts it out of reach. Its unneeded games keep their share of the fee, unless a final account hands them back.
 - A loss has to pass the tolerance or the loss limit, and not just reach it. The limit applies to the loss before the tolerance.
 - The total loss, the tolerance and the limit are each rounded once, to the cent, with half a cent going up. Odd cents of a split go to the largest remainders, and then to the earliest listed.
 - A loss may be exactly a tenth above `least_loss`, and any way above it if there's no rebate. A rebate counts here even if it has already been received. If the tolerance lies between the two figures, the season is refused as too close to call, whatever the gap.
@@ -59,7 +59,7 @@ Each has the answer that the program gives today.
 - A notice is refused if it's dated after the day of the valuation, or if `as_of` is after its end. That comes before any refusal of the season's records.
 - A season that's refused without a notice is refused with one, even if the final account wouldn't depend on the cause.
 - A replacement that kicks off after the end can cure, but counts for nothing in the final account. The others are placed afresh there, for the most credit alone.
-- A match that isn't lost and kicks off after the end, by its new kickoff if it has one, hands back its promised worth less what it loses. That includes a game that's "if needed", but not one that's "not needed". A lost match hands back nothing, whatever its date, even if a replacement fills its place.
+- A match that isn't lost and kicks off after the end, by its new kickoff if it has one, hands back its promised worth less what it loses. That includes a game that's "if needed" or "not needed". A lost match hands back nothing, whatever its date, even if a replacement fills its place.
 - The lost and the handed-back worth are priced together and rounded once, and what's handed back is that less the final loss. The whole tolerance applies to the final loss, and none to what's handed back.
 - In a forecast, an installment that's due between the valuation and the end isn't yet paid, so it's part of the balance. Paid is negative if the service has received more than it has paid. A balance of zero reads "Service pays".
 - The final account lists a match only if one of its two figures is at least a cent.

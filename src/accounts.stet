@@ -56,15 +56,14 @@ spec fn returned_worths(
   delivery: Delivery,
   end: Moment,
 ) -> [Int] {
-  range_list(0, places.size)
-    .map(
-      at => if places[at].fate is :lost | :replaced(_) | :not_needed
-          or schedule[at].latest_kickoff(delivery) <= end {
-        0
-      } else {
-        places[at].promised.points - places[at].shortfall()
-      }
-    )
+  range_list(0, places.size).map(at => if places[at].fate is :not_needed {
+    if schedule[at].kickoff > end { places[at].promised.points } else { 0 }
+  } else if places[at].fate is :lost | :replaced(_)
+      or schedule[at].latest_kickoff(delivery) <= end {
+    0
+  } else {
+    places[at].promised.points - places[at].shortfall()
+  })
 }
 
 // The final loss and rebate follow the usual rules. What's handed back is priced together with the
@@ -247,7 +246,10 @@ fn place_afresh(
 // The worth that a place hands back.
 fn returned_points(place: Place, promise: Promise, delivery: Delivery, end: Moment) -> Int {
   match place.fate {
-    :lost | :replaced(_) | :not_needed => 0
+    :lost | :replaced(_) => 0
+
+    // A series' end has no date, so it may have come after the contract's.
+    :not_needed => if promise.kickoff > end { place.promised.points } else { 0 }
     :delivered(_) | :to_come | :if_needed => if promise.kicks_off_after(end, delivery) {
       place.promised.points - place.lost_points()
     } else {

@@ -118,3 +118,15 @@ test "an installment, a refund or a sum to pay back stands until the contract ha
   ended = revalue(contract, schedule(), Delivery { ..short, as_of: end }).settlement
   expect ended.installments.is_empty() and ended.refund == 0 and ended.clawback == 0
 }
+
+test "a game that wasn't needed is handed back by its promised kickoff, even if it's canceled" {
+  swept = Delivery {
+    ..in_april(),
+    canceled: each([], ["game5"]),
+    series_ended_after: Map.of_pairs([("playoff", 4)]),
+  }
+
+  (kickoff, handed_back) = each((end, 0), (end + 1s, 100_000))
+  found = account([Promise { ..playoff_game(5), kickoff }], swept)
+  expect found.loss == 0 and found.handed_back.units == handed_back
+}
