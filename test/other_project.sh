@@ -10,3 +10,8 @@ eval "$(block sh)"
 block stet > src/main.stet
 stet run > printed
 block text | diff - printed
+
+# The tests that use every part of the library's input and output have to pass here too.
+cp -R "$REBATES/example" .
+sed 's|^import rebates|import league/rebates|' "$REBATES/src/caller.tests" > src/caller.tests
+stet test src/caller.tests
