@@ -1,4 +1,4 @@
-import ./rebates { revalue }
+import ../rebates { revalue }
 import ./samples { date, may_day, moment, offer, played, playoff_game, promise, schedule }
 import ./seasons { Played, Replacement }
 

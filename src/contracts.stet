@@ -69,7 +69,7 @@ pub data Airing {
   points: Points,
 }
 
-pub fn Contract.validate(self) {
+pub fn Contract.validate(self) fails Problem {
   billed = @installments.sum(installment => i128(installment.amount.units))
   if billed != @fee.units { fail Problem.installments_differ_from_fee }
 
@@ -86,7 +86,7 @@ pub fn Contract.validate(self) {
   }
 }
 
-pub fn Contract.load_zone(self) -> zone.Zone {
+pub fn Contract.load_zone(self) -> zone.Zone fails Problem {
   // The claims about hours and dates call this too, so they'd hold for whatever zone it gave.
   claim if succeeds {
     tzdata.load(@time_zone) is some(named) and identical(result, named)
@@ -134,7 +134,8 @@ pub spec fn Airing.describes(
     }
 }
 
-pub fn Contract.value(self, category: Str, kickoff: zone.LocalTime, is_exclusive: Bool) -> Airing {
+pub fn Contract.value(self, category: Str, kickoff: zone.LocalTime, is_exclusive: Bool) -> Airing
+    fails Problem {
   claim succeeds == @categories.has(category)
   claim if succeeds { result.describes(self, category, kickoff, is_exclusive) }
 

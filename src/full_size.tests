@@ -4,7 +4,7 @@ import random
 import ./contracts { Category, Contract, Minimum, Number }
 import ./payments { Installment }
 import ./placing { default_effort }
-import ./rebates { Statement, revalue }
+import ../rebates { Statement, revalue }
 import ./samples { may_day, offer, played, promise }
 import ./seasons { Delivery, Played, Promise, Replacement }
 import ./slots { Slot }

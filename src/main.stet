@@ -7,7 +7,7 @@ import json { Json }
 import system
 import ./contracts { Contract }
 import ./problems { Problem }
-import ./rebates
+import ../rebates
 import ./report
 import ./seasons { Delivery, Promise }
 

@@ -7,7 +7,7 @@ import ./contracts { Contract }
 import ./payments { Settlement }
 import ./placing { default_effort }
 import ./problems { Problem }
-import ./rebates { Statement, revalue }
+import ../rebates { Statement, revalue }
 import ./seasons { Delivery, Place, Promise }
 import ./termination { Verdict }
 import ./worlds {

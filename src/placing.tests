@@ -1,5 +1,5 @@
 import random
-import ./rebates { Statement, revalue }
+import ../rebates { Statement, revalue }
 import ./report
 import ./samples { in_prime_time, may_day, offer, played, promise }
 import ./seasons { Delivery, Promise, Replacement }

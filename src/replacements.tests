@@ -1,4 +1,4 @@
-import ./rebates { Statement, revalue }
+import ../rebates { Statement, revalue }
 import ./samples { may_day, moment, offer, played, playoff_game, promise, schedule }
 import ./seasons { Delivery, Played }
 

@@ -6,7 +6,7 @@ import ./amounts { money }
 import ./contracts { Airing }
 import ./notices { Notice }
 import ./payments { Settlement }
-import ./rebates { Statement }
+import ../rebates { Statement }
 import ./seasons { Place }
 import ./termination { Verdict }
 

@@ -1,4 +1,4 @@
-import ./rebates { revalue }
+import ../rebates { revalue }
 import ./samples { in_prime_time, may_day, played, playoff_game, promise }
 import ./seasons { Delivery, Played, Promise }
 

@@ -1,16 +1,67 @@
 // The library's entry point: `revalue` turns a contract, a schedule and a delivery into a
 // statement.
-import ./accounts { FinalAccount }
-import ./amounts { Amount, Money, percent_in_cents, percent_of }
-import ./contracts { Contract, Tolerance }
-import ./losses { Loss }
-import ./notices { Notice }
-import ./payments { Settlement }
-import ./placing
-import ./problems { Problem }
-import ./replacements
-import ./seasons { Delivery, Place, Promise, Replacement }
-import ./termination { Verdict }
+
+pub module
+
+import ./src/accounts
+import ./src/amounts { percent_in_cents, percent_of }
+import ./src/contracts
+import ./src/losses { Loss }
+import ./src/notices
+import ./src/payments
+import ./src/placing
+import ./src/problems
+import ./src/replacements
+import ./src/seasons
+import ./src/slots
+import ./src/termination
+
+// Other projects can import only this module, so it names every type that they need.
+pub type Amount = amounts.Amount
+pub type Money = amounts.Money
+pub type Percentage = amounts.Percentage
+pub type Percent = amounts.Percent
+
+// The contract.
+pub type Contract = contracts.Contract
+pub type Installment = payments.Installment
+pub type Category = contracts.Category
+pub type Number = contracts.Number
+pub type Weight = contracts.Weight
+pub type Slot = slots.Slot
+pub type Weekday = slots.Weekday
+pub type Tolerance = contracts.Tolerance
+pub type Minimum = contracts.Minimum
+pub type Count = contracts.Count
+pub type CureDays = contracts.CureDays
+
+// The schedule and the delivery.
+pub type Promise = seasons.Promise
+pub type SeriesGame = seasons.SeriesGame
+pub type GameNumber = seasons.GameNumber
+pub type Delivery = seasons.Delivery
+pub type Played = seasons.Played
+pub type Replacement = seasons.Replacement
+pub type Acceptance = seasons.Acceptance
+
+// The parts of a statement.
+pub type Place = seasons.Place
+pub type Fate = seasons.Fate
+pub type Substitute = seasons.Substitute
+pub type Airing = contracts.Airing
+pub type Points = contracts.Points
+pub type Settlement = payments.Settlement
+pub type Reduced = payments.Reduced
+pub type Verdict = termination.Verdict
+pub type Tally = termination.Tally
+pub type Notice = notices.Notice
+pub type End = notices.End
+pub type Standing = notices.Standing
+pub type FinalAccount = accounts.FinalAccount
+
+// A refusal.
+pub type Problem = problems.Problem
+pub type Kind = problems.Kind
 
 pub data Statement {
   places: List<Place>,   // one for each promise, in the schedule's order

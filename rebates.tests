@@ -1,5 +1,5 @@
-import ./samples { may_day, played, playoff_game, promise, schedule }
-import ./seasons { Played }
+import ./src/samples { may_day, played, playoff_game, promise, schedule }
+import ./src/seasons { Played }
 
 test "a full season earns nothing" {
   statement = revalue(samples.contract(), schedule(), played(["r1", "r2", "d", "f"]))
