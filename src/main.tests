@@ -593,3 +593,45 @@ test "a promised match counts in the final account only if it's staged by the en
         + "Earned 5,640,000.00; Paid 6,000,000.00; League pays 360,000.00"
   })
 }
+
+// The south derby is canceled, and a notice ends today unless a new derby cures it.
+fn cured_by_derby_at(kickoff: Str) -> Text {
+  derby =
+    `{"id": "new-derby", "category": "derby", "kickoff": "` + kickoff + `", "accepted": "for_any"}`
+  canceled = with_replacement(derby, delivery)
+    .replace(",\n    " + `{"id": "south-derby", "kickoff": "2027-03-07T12:30:00Z"}`, "")
+    .replace(`"canceled": [`, `"canceled": ["south-derby", `)
+  with_notice("2027-06-01", as_of("2027-06-01T23:59:59+01:00", canceled))
+}
+
+test "a kickoff may be 365 days after the last day, and no more" with scenarios {
+  with_example(() => {
+    found = rows(run_on(cured_by_derby_at("2028-06-29T20:00:00+01:00")))
+    expect found.has("Rebate 1,200,000.00") and found.last() == "Notice: lapsed on 2027-06-01"
+
+    expect run_on(cured_by_derby_at(each("2099-05-11T20:00:00+01:00", "2028-06-29T23:00:00Z")))
+      == refused(`"new-derby" kicks off more than 365 days after the contract's last day`)
+  })
+}
+
+fn with_south_derby_at(kickoff: Str) -> Text { delivery.replace("2027-03-07T12:30:00Z", kickoff) }
+
+test "a kickoff may be 365 days before the first promised match, and no more" with scenarios {
+  with_example(() => {
+    expect rows(run_on(with_south_derby_at("2025-09-05T20:00:00+01:00"))).has("Rebate 1,200,000.00")
+    expect run_on(with_south_derby_at(each("2017-03-07T20:00:00Z", "2025-09-04T20:00:00+01:00")))
+      == refused(`"south-derby" kicks off more than 365 days before the first promised match`)
+  })
+}
+
+fn having_received(amount: Str) -> Text {
+  delivery.replace(`"played"`, `"rebate_received": ` + amount + `, "played"`)
+}
+
+test "the service may have received the whole fee, and no more" with scenarios {
+  with_example(() => {
+    expect rows(run_on(having_received("12000000"))).has("To pay back 10,440,000.00")
+    expect run_on(having_received(each("12000000.01", "15600000")))
+      == refused("rebate_received is more than the fee")
+  })
+}
