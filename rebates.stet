@@ -6,6 +6,7 @@ pub module
 import ./src/accounts
 import ./src/amounts { percent_in_cents, percent_of }
 import ./src/contracts
+import ./src/limits
 import ./src/losses { Loss }
 import ./src/notices
 import ./src/payments
@@ -99,6 +100,11 @@ pub fn revalue(
   // A promised match that's offered as a replacement is the same match in all of its records.
   claim if succeeds { delivery.offers_matches_as_recorded(schedule) }
 
+  // A kickoff that's years out, or a rebate received beyond the fee, never reaches a statement.
+  claim if succeeds {
+    limits.are_kept(contract, contract.load_zone(), schedule, delivery)
+  }
+
   // Each place has the fate that the records give it, and the worth that the contract does.
   claim if succeeds {
     every at, place in result.places {
@@ -170,6 +176,9 @@ pub fn revalue(
         contract.load_zone().to_local(delivery.as_of).date,
       )
   }
+
+  // The service never has more to pay back than the whole fee.
+  claim if succeeds { result.settlement.clawback <= contract.fee }
 
   // Once the contract has ended, the balance is the only thing to pay.
   claim if succeeds and result.has_ended() {
