@@ -23,6 +23,7 @@ Each has the answer that the program gives today.
 15. A notice ends the contract only if the right to terminate stands at the end.
 16. The tolerance applies to every loss, even on a match after a notice's end.
 17. A match earns the league no more under its own id than it would under a made-up one.
+18. A season that's outside the limits on kickoffs or `rebate_received`, or whose records disagree, gets no statement.
 
 ## Other rules
 - A conditional game is *undecided* unless its series has an end on record, or is abandoned, or it or a later game of that series has been played. That means listed in `played`, with a kickoff at or before `as_of`.
@@ -33,7 +34,7 @@ Each has the answer that the program gives today.
 - Announced dates count, except for undecided games. A match or an accepted replacement with a kickoff after `as_of` is valued as announced, and counts toward the minimums. If it falls through, value the season again.
 - A played match whose `kickoff` is null was played as promised. One that's put off with no new date belongs in `canceled`.
 - A game that its series reached is still to come until its kickoff, even if the series' end is already on record.
-- A promised match that's put off beyond the last day is lost, unless it's an undecided game. A replacement that the service accepted may be on any day.
+- A promised match that's put off beyond the last day is lost, unless it's an undecided game. A replacement that the service accepted may be on any day within README.md's limits.
 - A match that's better than promised doesn't offset another. Within one match, a better hour does offset lost exclusivity.
 - A replacement with a promise's id is that match. It has to have the promise's category, and if it's also in `played`, the same moment of kickoff and the same exclusivity. That holds even if the service turned it down. What `played` leaves out is as promised, but a replacement is exclusive unless it says otherwise.
 - Listing a match as a replacement doesn't change what became of its own place, or show that a conditional game was needed. While that place is delivered, still to come or "if needed", the season is refused if the match could fill a lost place, and otherwise the match isn't credited.

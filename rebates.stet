@@ -254,6 +254,7 @@ pub fn revalue(
   spec unfilled = places
   offers = replacements.value_all(contract, local, delivery.replacements)
   replacements.check_offers_are_free(contract, places, offers)
+  limits.check(contract, local, schedule, delivery)
   chosen = placing.choose(contract, places, offers, effort)
   unused_replacements = replacements.fill(edit places, contract, offers, chosen.places)
   prove if delivery.series_ended_after.is_empty() {

@@ -1,7 +1,12 @@
 // Limits on the delivery's figures, which catch a mistyped year or an extra digit.
+import time
 import zone
 import ./contracts { Contract }
+import ./problems { Problem }
 import ./seasons { Delivery, Promise }
+
+// How far outside the season a kickoff may be.
+const leeway_days = 365
 
 // Whether its day is within 365 days of the season, which starts at the earliest promised kickoff.
 spec fn is_near_season(
@@ -33,4 +38,29 @@ pub spec fn are_kept(
     and every event in delivery.replacements {
       is_near_season(event.kickoff, contract, local, schedule)
     }
+}
+
+pub fn check(contract: Contract, local: zone.Zone, schedule: [Promise], delivery: Delivery) {
+  require not schedule.is_empty()
+
+  claim succeeds == are_kept(contract, local, schedule, delivery)
+  claim if succeeds { delivery.rebate_received <= contract.fee }
+
+  if delivery.rebate_received > contract.fee { fail Problem.received_more_than_fee }
+
+  start = schedule.map(promise => promise.kickoff).min() else panic("the schedule is empty")
+  first_day = local.to_local(start).date
+  for entry in delivery.played {
+    kickoff = entry.kickoff else continue
+    check_day(entry.id, local.to_local(kickoff).date, first_day, contract.last_day)
+  }
+
+  for event in delivery.replacements {
+    check_day(event.id, local.to_local(event.kickoff).date, first_day, contract.last_day)
+  }
+}
+
+fn check_day(id: Str, day: time.Date, first_day: time.Date, last_day: time.Date) {
+  if day.day_number() > last_day.day_number() + leeway_days { fail Problem.kickoff_too_late(id) }
+  if day.day_number() < first_day.day_number() - leeway_days { fail Problem.kickoff_too_early(id) }
 }

@@ -11,6 +11,9 @@ pub type Problem =
   | installments_differ_from_fee
   | minimum_not_scheduled(name: Text)
   | promised_after_last_day(id: Text)
+  | kickoff_too_late(id: Text)
+  | kickoff_too_early(id: Text)
+  | received_more_than_fee
   | played_and_canceled(id: Text)
   | played_after_series_ended(id: Text)
   | replacement_of_other_category(id: Text)
@@ -38,6 +41,10 @@ pub Problem is Shown {
       :minimum_not_scheduled(name) =>
         "the schedule promises too few matches to meet the minimum \"{name}\""
       :promised_after_last_day(id) => "\"{id}\" is promised for after the contract's last day"
+      :kickoff_too_late(id) => "\"{id}\" kicks off more than 365 days after the contract's last day"
+      :kickoff_too_early(id) =>
+        "\"{id}\" kicks off more than 365 days before the first promised match"
+      :received_more_than_fee => "rebate_received is more than the fee"
       :played_and_canceled(id) => "\"{id}\" is listed as both played and canceled"
       :played_after_series_ended(id) =>
         "\"{id}\" is listed as played, but its series ended before it"

@@ -113,7 +113,7 @@ pub fn random_band(edit rng: random.Rng) -> Band {
 // A contract with no minimums and no matches yet.
 pub fn random_terms(edit rng: random.Rng) -> World {
   largest_bill = [10, 100_000, 1_000_000_000_000][rng.below(3)]
-  World {
+  world = World {
     region: Region.all[rng.below(5)],
     classes: List.filled_by(4, _ => Class {
       weight: [100, 300, 500, rng.below(1000)][rng.below(4)],
@@ -139,6 +139,8 @@ pub fn random_terms(edit rng: random.Rng) -> World {
       else => :abandoned
     }),
   }
+
+  World { ..world, received: min(world.received, world.fee()) }  // Any more is refused.
 }
 
 fn random_fixture(
