@@ -635,3 +635,42 @@ test "the service may have received the whole fee, and no more" with scenarios {
       == refused("rebate_received is more than the fee")
   })
 }
+
+fn game_4_at(kickoff: Str) -> Text { offered("playoff-4", "playoff", kickoff, "playoff-4") }
+
+test "a match that's still awaited can't be offered at another kickoff, or shared" with scenarios {
+  in_march(() => {
+    early = game_4_at("2027-03-09T20:00:00Z")
+    shared =
+      game_4_at("2027-05-08T19:00:00Z").replace(`"accepted"`, `"is_exclusive": false, "accepted"`)
+    (id, event) = each(
+      ("playoff-4", early),
+      ("playoff-4", early.replace(`{"for_one_of": ["playoff-4"]}`, `"no"`)),
+      ("playoff-4", early.replace(`{"for_one_of": ["playoff-4"]}`, `"for_any"`)),
+      ("playoff-4", shared),
+      ("playoff-5", offered("playoff-5", "playoff", "2027-07-09T20:00:00+01:00", "playoff-5")),
+    )
+    expect run_on(with_replacement(event, march())) == refused(
+      "\"{id}\" has one kickoff or exclusivity in the schedule, and another as a replacement: "
+        + "list it in played or canceled"
+    )
+  })
+}
+
+test "a match that's offered early fills its own place, once it's canceled" with scenarios {
+  in_march(() => {
+    canceled = march().replace(`"canceled": [`, `"canceled": ["playoff-4", `)
+    found = rows(run_on(with_replacement(game_4_at("2027-03-09T20:00:00Z"), canceled)))
+    expect found.has("playoff-4 playoff, prime by playoff-4: playoff, prime 0.00")
+    expect found.has("Handed back 1,200,000.00") and found.last() == "Service pays 240,000.00"
+  })
+}
+
+test "a match that's offered just as it was promised is still to come" with scenarios {
+  in_march(() => {
+    found = rows(run_on(with_replacement(game_4_at("2027-05-08T19:00:00Z"), march())))
+    expect found.has("playoff-4 playoff, prime still to come 0.00")
+    expect found.has("Replacement not credited: playoff-4")
+    expect found.last() == "League pays 960,000.00"
+  })
+}
