@@ -99,6 +99,16 @@ pub fn revalue(
 
   // A promised match that's offered as a replacement is the same match in all of its records.
   claim if succeeds { delivery.offers_matches_as_recorded(schedule) }
+  claim if succeeds { delivery.offers_awaited_as_promised(schedule, result.places) }
+
+  // So a match that reads "still to come" hasn't already been staged as a replacement.
+  claim if succeeds {
+    every place in result.places {
+      every event in delivery.replacements {
+        if place.fate is :to_come and event.id == place.id { event.kickoff > delivery.as_of }
+      }
+    }
+  }
 
   // A kickoff that's years out, or a rebate received beyond the fee, never reaches a statement.
   claim if succeeds {

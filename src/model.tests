@@ -617,7 +617,8 @@ fn World.with_fixtures_offered(self, edit rng: random.Rng) -> World {
     if rng.below(3) == 0 { continue }
 
     one = fixtures.pop() else break
-    agreed = one.played else Game { ..extra.game, class: one.promised.class }
+    moved = Game { ..extra.game, class: one.promised.class }
+    agreed = one.played else [one.promised, moved][rng.below(2)]
     extra.id = one.id
     extra.game = match rng.below(30) {
       0 => Game { ..agreed, class: extra.game.class }
@@ -640,6 +641,11 @@ fn World.offer_problems(self) -> List<Problem> {
       found.push(:replacement_of_other_category(extra.id))
     } else if @fixtures[own].played is some(game) and game != extra.game {
       found.push(:replacement_differs_from_played(extra.id))
+    } else if lineup[own] is not none
+        and @fixtures[own].played is none
+        and not @fixtures[own].is_canceled
+        and extra.game != @fixtures[own].promised {
+      found.push(:replacement_differs_from_promise(extra.id))
     } else if lineup[own] is not none
         and List.filled_by(lineup.size, at => @may_place(extra, at, lineup)).has(true) {
       found.push(:counted_in_two_places(extra.id))

@@ -18,6 +18,7 @@ pub type Problem =
   | played_after_series_ended(id: Text)
   | replacement_of_other_category(id: Text)
   | replacement_differs_from_played(id: Text)
+  | replacement_differs_from_promise(id: Text)
   | counted_in_two_places(id: Text)
   | ended_and_abandoned(series: Text)
   | series_result_missing(id: Text)
@@ -52,6 +53,9 @@ pub Problem is Shown {
         "\"{id}\" has one category in the schedule, and another as a replacement"
       :replacement_differs_from_played(id) =>
         "\"{id}\" has one kickoff or exclusivity as played, and another as a replacement"
+      :replacement_differs_from_promise(id) =>
+        "\"{id}\" has one kickoff or exclusivity in the schedule, and another as a replacement: "
+          + "list it in played or canceled"
       :counted_in_two_places(id) =>
         "\"{id}\" still counts in its own place, so it can't be accepted for another"
       :ended_and_abandoned(series) =>

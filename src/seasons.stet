@@ -121,6 +121,26 @@ pub spec fn Delivery.offers_matches_as_recorded(self, schedule: [Promise]) -> Bo
   }
 }
 
+// A match that's still awaited, and has no entry in `played` or `canceled`, is taken to be as
+// promised. So any replacement with its id has to say the same.
+pub spec fn Delivery.offers_awaited_as_promised(
+  self,
+  schedule: [Promise],
+  places: [Place],
+) -> Bool {
+  places.size == schedule.size and every at, promise in schedule {
+    if places[at].fate is :to_come | :if_needed
+        and not @played.any(entry => entry.id == promise.id)
+        and not @canceled.has(promise.id) {
+      every event in @replacements {
+        if event.id == promise.id {
+          event.kickoff == promise.kickoff and event.is_exclusive == promise.is_exclusive
+        }
+      }
+    }
+  }
+}
+
 pub spec fn Promise.is_beyond_series_end(self, delivery: Delivery) -> Bool {
   @if_series_reaches is some(condition)
     and delivery.series_ended_after.get(condition.series) is some(last_game)
