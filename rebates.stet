@@ -263,6 +263,7 @@ pub fn revalue(
 
   spec unfilled = places
   offers = replacements.value_all(contract, local, delivery.replacements)
+  seasons.check_awaited_matches(schedule, places, delivery)
   replacements.check_offers_are_free(contract, places, offers)
   limits.check(contract, local, schedule, delivery)
   chosen = placing.choose(contract, places, offers, effort)

@@ -357,6 +357,24 @@ fn check_offered_matches(schedule: [Promise], delivery: Delivery) {
   }
 }
 
+// With no entry in `played` or `canceled`, the promise is the only other record of such a match.
+pub fn check_awaited_matches(schedule: [Promise], places: [Place], delivery: Delivery) {
+  proved require have_distinct_ids(schedule, delivery.replacements), places.size == schedule.size
+  claim succeeds == delivery.offers_awaited_as_promised(schedule, places)
+
+  events = Map.of(delivery.replacements, event => (event.id, event))
+  for at, promise in schedule {
+    if places[at].fate is not :to_come | :if_needed { continue }
+
+    event = events.get(promise.id) else continue
+    if event.kickoff == promise.kickoff and event.is_exclusive == promise.is_exclusive { continue }
+
+    is_listed =
+      delivery.played.any(entry => entry.id == promise.id) or delivery.canceled.has(promise.id)
+    if not is_listed { fail Problem.replacement_differs_from_promise(promise.id) }
+  }
+}
+
 fn fate_of(
   contract: Contract,
   local: zone.Zone,
