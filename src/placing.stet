@@ -324,25 +324,23 @@ fn Board.best_if_enough(self, branch: Branch, needs: [Need], edit search: Search
 // reserved pairs.
 fn Board.best(self, branch: Branch, favored: [Need]) -> List<Pair> {
   var plan = branch.reserved
-  offers = positions(@offers.size).filter(at => not plan.any(pair => pair.offer == at))
-  places = positions(@places.size).filter(at => not plan.any(pair => pair.place == at))
+  offers = positions_except(@offers.size, plan.map(pair => pair.offer))
+  places = positions_except(@places.size, plan.map(pair => pair.place))
+  var allowed = @offers.map(offer => offer.may_fill)
+  for pair in branch.banned { allowed[pair.offer][pair.place] = false }
 
   columns = assignment.best_pairs(offers.size, places.size, (row, column) => {
     pair = Pair { offer: offers[row], place: places[column] }
-    if @allows(pair, branch) { @gain(pair, favored) } else { 0 }
+    if allowed[pair.offer][pair.place] { @gain(pair, favored) } else { 0 }
   })
 
   // The solver pairs all that it can, even where nothing is gained.
   for row, column in columns {
     pair = Pair { offer: offers[row], place: places[column else continue] }
-    if @allows(pair, branch) { plan.push(pair) }
+    if allowed[pair.offer][pair.place] { plan.push(pair) }
   }
 
   plan
-}
-
-fn Board.allows(self, pair: Pair, branch: Branch) -> Bool {
-  @offers[pair.offer].may_fill[pair.place] and not branch.banned.has(pair)
 }
 
 fn Board.gain(self, pair: Pair, favored: [Need]) -> i128 {
@@ -364,3 +362,9 @@ fn Board.helps(self, pair: Pair, need: Need) -> Bool {
 }
 
 fn positions(size: Size) -> List<Int> { List.filled_by(size, at => at) }
+
+fn positions_except(size: Size, taken: [Int]) -> List<Int> {
+  var is_taken = List.filled(size, false)
+  for at in taken { is_taken[at] = true }
+  positions(size).filter(at => not is_taken[at])
+}
