@@ -5,7 +5,7 @@ type Side = Int where 0 <= it <= 25
 
 test "a row gives up its best column if another row needs it more" {
   gains: [[i128; 2]; 2] = [[10, 9], [8, 0]]
-  expect best_pairs(2, 2, (row, column) => gains[row][column]) == [1, 0]
+  expect best_pairs(2, 2, (row, column) => gains[row][column]).columns == [1, 0]
 }
 
 test "gains as much as the standard library's solver" (rows: Side, columns: Side, seed: u64) {
@@ -21,7 +21,7 @@ test "gains as much as the standard library's solver" (rows: Side, columns: Side
   var used = Set<Int>(), excess = 0
   for row in 0..rows {
     if reference[row] is some(column) { excess -= costs[row * columns + column] }
-    if found[row] is some(column) {
+    if found.columns[row] is some(column) {
       expect not used.has(column)
       used.add(column)
       excess += costs[row * columns + column]

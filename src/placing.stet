@@ -1,5 +1,6 @@
 // Chooses a place for each replacement. Of the placings that meet every minimum, or of them all if
 // none does, it looks for the one that earns the most credit.
+import random
 import ./assignment
 import ./contracts { Contract, Minimum, Points }
 import ./problems { Problem }
@@ -53,6 +54,14 @@ pub const default_effort = 1_000_000_000
 // How many times a branch's prices are adjusted before it's split.
 const pricing_rounds = 25
 
+// A *step* is a fairer measure of time than the effort, since it counts the solver's work too. The
+// search takes this many, a few tenths of a second, before it stops to rework its best plan.
+const steps_before_reworking = 100_000_000
+
+// The most steps for reworking a plan, in all and for each part of it that's placed again.
+const reworking_steps = 300_000_000
+const steps_per_part = 2_000_000
+
 // The points of all the places have to add up to an Int above 0. Fails if the effort runs out
 // before it's known whether the minimums can be met.
 pub fn choose(
@@ -74,7 +83,7 @@ pub fn choose(
   (found, unexplored) = board.meet_needs(effort)
   if found is none and not unexplored.is_empty() { fail Problem.replacements_too_entangled }
 
-  plan = found else board.best(Branch {}, [])
+  plan = found else board.best(Branch {}, []).plan
   var chosen = List<Int?>.filled(offers.size, none)
   for pair in plan { chosen[usable[pair.offer]] = lost[pair.place] }
   credit = board.total_credit(plan)
@@ -151,24 +160,29 @@ fn Branch.split(self, pairs: [Pair]) -> List<Branch> {
 
 type Search {
   effort_left: Int,
+  steps_left: i128,
   free_branches: Int,  // how many more it may open whatever the effort
   open: List<Branch> = [],
   found: List<Pair>? = none,  // the best plan so far that meets every need
   credit: Int = -1,           // what that plan earns
 }
 
+fn Search.has_effort(self) -> Bool { @effort_left > 0 and @steps_left > 0 }
+
 fn Search.next(edit self) -> Branch? {
   @free_branches -= 1
-  if @free_branches >= 0 or @effort_left > 0 { @open.pop() } else { none }
+  if @free_branches >= 0 or @has_effort() { @open.pop() } else { none }
 }
 
 fn Search.can_improve_in(self, branch: Branch) -> Bool { branch.ceiling > @credit }
 
 // Finds a branch's best plan for these needs, and pays for it and for its tallies.
 fn Search.solve(edit self, board: Board, branch: Branch, favored: [Need]) -> List<Pair> {
-  plan = board.best(branch, favored)
+  Solution { plan, steps } = board.best(branch, favored)
   pairs = board.offers.size * board.places.size
-  @effort_left -= pairs * (favored.size + 1) + plan.size * board.needs.size
+  tallies = plan.size * board.needs.size
+  @effort_left -= pairs * (favored.size + 1) + tallies
+  @steps_left -= steps + tallies
   plan
 }
 
@@ -187,7 +201,12 @@ fn Search.step(edit self, board: Board, branch: Branch, favored: [Need]) -> List
 // Searches by branch and bound. Returns the best plan that it found to meet every need, and the
 // branches that it had no effort left for.
 fn Board.meet_needs(self, effort: Size) -> (List<Pair>?, List<Branch>) {
-  var search = Search { effort_left: effort, free_branches: @needs.size }
+  var search = Search {
+    effort_left: effort,
+    steps_left: Int.max_value(),
+    free_branches: @needs.size,
+  }
+
   var root = Branch { prices: List.filled(@needs.size, 0) }
   richest = @explore(root, edit search)
   while search.found is none {
@@ -207,17 +226,60 @@ fn Board.meet_needs(self, effort: Size) -> (List<Pair>?, List<Branch>) {
   }
 
   search.open = [root]
-  loop {
-    var branch = search.next() else return (search.found, search.open)
+  @work_through(edit search, steps_before_reworking)
+  if search.open.is_empty() { return (search.found, []) }
+
+  // The reworked plan is kept apart. It would change the prices that the search tries, and so could
+  // keep it from a better plan that it would have found.
+  reworked = @rework(edit root, search, min(effort, reworking_steps))
+  if not reworked.can_improve_in(root) { return (reworked.found, []) }
+
+  @work_through(edit search, Int.max_value())
+  best = if reworked.credit > search.credit { reworked.found } else { search.found }
+  (best, search.open.map(branch => Branch { ..branch, ceiling: min(branch.ceiling, root.ceiling) }))
+}
+
+// Explores the open branches until there are none, or the effort or these steps have run out.
+fn Board.work_through(self, edit search: Search, steps: Int) {
+  stop_at = search.steps_left - steps
+  while search.steps_left > stop_at {
+    var branch = search.next() else return
     @tighten(edit branch, edit search)
     if search.can_improve_in(branch) { _ = @explore(branch, edit search) }
   }
 }
 
+// Improves on the best plan so far, by placing a random part of it again and again. Where many
+// replacements are alike, the whole search gets lost among placings that tie, but a part is small
+// enough to search. A better plan also gives better prices, so the root's ceiling falls to meet it.
+fn Board.rework(self, edit root: Branch, so_far: Search, steps: Int) -> Search {
+  var search = Search {
+    effort_left: Int.max_value(),
+    steps_left: steps,
+    free_branches: 0,
+    found: so_far.found,
+    credit: so_far.credit,
+  }
+
+  var rng = random.new(0), round = 0  // The seed is fixed, so a season always gets the same answer.
+  while search.has_effort() and search.can_improve_in(root) {
+    plan = search.found else panic("there's no plan to rework")
+    freed = min(rng.between(8, 32), plan.size)
+    search.open = [Branch { ..root, reserved: rng.sample(plan, plan.size - freed) }]
+    @work_through(edit search, steps_per_part)
+
+    // Pricing the whole board takes about as long as several parts.
+    round += 1
+    if round % 16 == 0 { @tighten(edit root, edit search) }
+  }
+
+  search
+}
+
 // Adjusts a branch's prices for some rounds, or until its ceiling rules it out.
 fn Board.tighten(self, edit branch: Branch, edit search: Search) {
   for _ in 0..pricing_rounds {
-    if search.effort_left <= 0 or not search.can_improve_in(branch) { break }
+    if not search.has_effort() or not search.can_improve_in(branch) { break }
 
     plan = search.step(self, branch, @priced_needs(branch).filter(need => need.price > 0))
     @reprice(edit branch, plan, search.credit)
@@ -232,7 +294,7 @@ fn Board.bid_for_needs(self, richest: [Pair], edit search: Search) {
   // Small raises give up the least credit. They grow, so there are at most about 270 rounds.
   at_stake = i128(@total_credit(richest) - search.credit)
   var raise = at_stake / 4_096 + 1
-  while raise <= at_stake and search.effort_left > 0 {
+  while raise <= at_stake and search.has_effort() {
     if needs.all(need => @surplus(plan, need) >= 0) { return }
 
     for edit need in needs {
@@ -320,27 +382,32 @@ fn Board.best_if_enough(self, branch: Branch, needs: [Need], edit search: Search
   if needs.sum(need => @surplus(plan, need)) >= 0 { plan } else { none }
 }
 
-// Returns the plan that gains the most, in credit and from the favored needs. It starts with the
+data Solution { plan: List<Pair>, steps: Int }
+
+// Finds the plan that gains the most, in credit and from the favored needs. It starts with the
 // reserved pairs.
-fn Board.best(self, branch: Branch, favored: [Need]) -> List<Pair> {
+fn Board.best(self, branch: Branch, favored: [Need]) -> Solution {
   var plan = branch.reserved
   offers = positions_except(@offers.size, plan.map(pair => pair.offer))
   places = positions_except(@places.size, plan.map(pair => pair.place))
   var allowed = @offers.map(offer => offer.may_fill)
   for pair in branch.banned { allowed[pair.offer][pair.place] = false }
 
-  columns = assignment.best_pairs(offers.size, places.size, (row, column) => {
+  pairing = assignment.best_pairs(offers.size, places.size, (row, column) => {
     pair = Pair { offer: offers[row], place: places[column] }
     if allowed[pair.offer][pair.place] { @gain(pair, favored) } else { 0 }
   })
 
   // The solver pairs all that it can, even where nothing is gained.
-  for row, column in columns {
+  for row, column in pairing.columns {
     pair = Pair { offer: offers[row], place: places[column else continue] }
     if allowed[pair.offer][pair.place] { plan.push(pair) }
   }
 
-  plan
+  // These are about the steps that it takes to list the pairs, and to weigh those that are free.
+  listing = 20 * (@offers.size + @places.size) + @offers.size * @places.size / 16
+  weighing = offers.size * places.size * (1 + favored.size / 2)
+  Solution { plan, steps: listing + weighing + pairing.steps }
 }
 
 fn Board.gain(self, pair: Pair, favored: [Need]) -> i128 {
