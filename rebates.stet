@@ -84,7 +84,7 @@ pub spec fn Statement.has_ended(self) -> Bool {
   @notice is some(served) and served.standing is :ended
 }
 
-// `effort` limits the search for the replacements' places. Its time is about in proportion.
+// `effort` limits the search for the replacements' places. A larger one may settle more seasons.
 pub fn revalue(
   contract: Contract,
   schedule: [Promise],

@@ -32,7 +32,7 @@ data Candidate {
 }
 
 // All that the search knows. It holds no names, so a pair takes the same time to weigh however long
-// the input's lists are, and the effort is a fair measure of the time.
+// the input's lists are.
 type Board {
   places: List<Vacancy>,
   offers: List<Candidate>,
@@ -47,8 +47,8 @@ pub data Placing {
 }
 
 // Meeting overlapping minimums is as hard as set cover, so a search could go on for years. This is
-// about how many times it may weigh a pair, for its credit or for a need, which takes a few
-// seconds. It always follows its first lead to the end.
+// about how many times it may weigh a pair, for its credit or for a need, unless it runs out of
+// steps first. It always follows its first lead to the end.
 pub const default_effort = 1_000_000_000
 
 // How many times a branch's prices are adjusted before it's split.
@@ -198,12 +198,20 @@ fn Search.step(edit self, board: Board, branch: Branch, favored: [Need]) -> List
   plan
 }
 
+// One pass of the solver can look at each pair dozens of times, so the effort alone could last for
+// minutes. This allows a few seconds where up to 100 replacements can be placed. It grows with the
+// square of any more, since even the first few plans of a large board take that much longer.
+fn Board.step_limit(self, effort: Size) -> i128 {
+  side = i128(max(min(@offers.size, @places.size), 100))
+  i128(max(effort, default_effort)) * 5 / 4 * side * side / (100 * 100)
+}
+
 // Searches by branch and bound. Returns the best plan that it found to meet every need, and the
 // branches that it had no effort left for.
 fn Board.meet_needs(self, effort: Size) -> (List<Pair>?, List<Branch>) {
   var search = Search {
     effort_left: effort,
-    steps_left: Int.max_value(),
+    steps_left: @step_limit(effort),
     free_branches: @needs.size,
   }
 
