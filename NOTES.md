@@ -2,8 +2,8 @@
 
 ## Open questions for the owner
 Each has the answer that the program gives today.
-- **Should a match that still counts in its own place be refused as a replacement, or just not credited?** The ticket lets any promised match be a replacement, but one that's delivered by the last day, still to come or "if needed" would then count in two places, against rule 1. So if it could fill a lost place, the season is refused, as it was before. Leaving it uncredited could break rule 17: without it the minimums may be out of reach, and the other replacements then go where they earn the league more.
-- **May a game that its series didn't need be staged anyway, as a replacement?** It may, and it's credited as it would be under a made-up id. Its own place still reads "not needed", and keeps its share of the fee.
+- **Should an "if needed" game that's canceled have to agree with its replacement entry too?** The rule covers only a match that's in neither `played` nor `canceled`. But being canceled decides nothing for an undecided game. So one that's in `canceled`, and was staged early as a replacement for itself, still reads "if needed", and a final account hands it back. Listing it in `played` gives the right answer.
+- **Which comes first if they clash: an answer in seconds, or the totals that a longer search would give?** Where up to 100 replacements can be placed, the search stops after some seconds, once it has followed its first lead to the end. So it can warn, or refuse, where minutes more would have settled the season. A larger season is given more time, and may take minutes.
 
 ## Rules that must always hold
 1. One delivered match fills at most one promised place.
@@ -37,10 +37,11 @@ Each has the answer that the program gives today.
 - A promised match that's put off beyond the last day is lost, unless it's an undecided game. A replacement that the service accepted may be on any day within README.md's limits.
 - A match that's better than promised doesn't offset another. Within one match, a better hour does offset lost exclusivity.
 - A replacement with a promise's id is that match. It has to have the promise's category, and if it's also in `played`, the same moment of kickoff and the same exclusivity. That holds even if the service turned it down. What `played` leaves out is as promised, but a replacement is exclusive unless it says otherwise.
-- Listing a match as a replacement doesn't change what became of its own place, or show that a conditional game was needed. While that place is delivered, still to come or "if needed", the season is refused if the match could fill a lost place, and otherwise the match isn't credited.
+- Listing a match as a replacement doesn't change what became of its own place, or show that a conditional game was needed. While that place is delivered, still to come or "if needed", the season is refused if the match could fill a lost place, and otherwise the match isn't credited. It's refused, and not just left out, because without it the minimums may be out of reach, and the other replacements would then go where they earn the league more.
+- A game that its series didn't need may be staged anyway, as a replacement, and is credited as it would be under a made-up id. Its own place still reads "not needed", and keeps its share of the fee unless a final account hands it back.
 - If a replacement was accepted for several places, the program chooses: minimums first, and then the most credit. Minimums come first even if the loss then passes the limit.
 - If the minimums can't all be met, the placing with the most credit says which are missed. So a statement can show one as missed that could have been met by itself.
-- A season that's too entangled for the search to tell whether its minimums can be met is refused. The very largest seasons may take minutes.
+- A season that's too entangled for the search to tell whether its minimums can be met is refused.
 - A replacement only fills a lost place, and can't top up a downgraded match.
 - A final's equal earns its own weight, so a lighter equal leaves a loss. Another event of the final's own category is always an equal.
 - Equality runs one way and doesn't chain: only the categories in a final's own `equals` can replace it.
