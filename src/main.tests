@@ -6,6 +6,16 @@ const schedule: Str = embed "../example/schedule.json"
 const delivery: Str = embed "../example/delivery.json"
 const statement: Str = embed "../example/statement.txt"
 
+// Runs the command on a new machine, whose files c, s and d have these contents.
+pub fn run_with_files(arguments: Str, c: Str, s: Str, d: Str) -> CommandResult {
+  var result = CommandResult {}
+  scenarios.run(main, autostart: false, files: [("c", c), ("s", s), ("d", d)], () => {
+    result = run_command(arguments)
+  })
+
+  result
+}
+
 fn with_example(scene: fn()) {
   scenarios.run(
     main,
@@ -107,115 +117,13 @@ fn open_series(fields: Str = "") -> Text {
   delivery.replace(`"series_ended_after": {"playoff": 4},`, fields)
 }
 
-fn with_game_5_canceled(text: Str) -> Text {
-  text.replace(`"canceled": [`, `"canceled": ["playoff-5", `)
-}
-
 // The lines of a statement, with one space between their columns.
 fn rows(printed: CommandResult) -> List<Text> {
   expect printed.exit_code == 0
   printed.stdout.lines().map(line => line.words().list().join(" "))
 }
 
-test "an abandoned series is owed in full, and can't also have ended" with scenarios {
-  with_example(() => {
-    abandoned = open_series(`"series_abandoned": ["playoff"],`)
-    found = rows(run_on(each(abandoned, with_game_5_canceled(abandoned))))
-    expect found.has("Loss 3,060,000.00") and found.has("Rebate 2,760,000.00")
-
-    both = open_series(`"series_abandoned": ["playoff"], "series_ended_after": {"playoff": 4},`)
-    expect run_on(both) == CommandResult {
-      exit_code: 1,
-      stderr: "rebate: the series \"playoff\" is listed as both ended and abandoned\n",
-    }
-  })
-}
-
-test "a canceled game of a series with no end on record is refused" with scenarios {
-  with_example(() => {
-    expect run_on(with_game_5_canceled(open_series())) == CommandResult {
-      exit_code: 1,
-      stderr: "rebate: \"playoff-5\" wasn't played, and may not have been needed: "
-        + "say when its series ended, or that it was abandoned\n",
-    }
-  })
-}
-
 fn as_of(moment: Str, text: Str) -> Text { text.replace("2027-06-01T00:00:00Z", moment) }
-
-test "a game that's moved loses nothing until it's known to be needed" with scenarios {
-  with_example(() => {
-    morning = "2027-05-11T10:00:00+01:00"
-    moved = open_series()
-      .replace(`"played": [`, `"played": [{"id": "playoff-5", "kickoff": "` + morning + `"},`)
-    before = rows(run_on(as_of("2027-05-09T00:00:00Z", moved)))
-    expect before.has("Loss 1,860,000.00") and before.has("Rebate 1,560,000.00")
-    expect before.has("playoff-5 playoff, prime if needed 0.00")
-    expect before.has("- matches: met (8 counted, 6 required)")
-
-    at_kickoff = rows(run_on(as_of(morning, moved)))
-    expect at_kickoff.has("playoff-5 playoff, prime playoff, other hours 720,000.00")
-    expect at_kickoff.has("Rebate 2,280,000.00")
-  })
-}
-
-test "a game that's canceled loses nothing until it's known to be needed" with scenarios {
-  with_example(() => {
-    canceled = as_of("2027-05-09T00:00:00Z", with_game_5_canceled(delivery))
-    open = rows(run_on(canceled.replace(`"playoff": 4`, "")))
-    expect open.has("Rebate 1,560,000.00") and open.has("- matches: met (8 counted, 6 required)")
-    expect open.has("playoff-5 playoff, prime if needed 0.00")
-
-    ended = rows(run_on(canceled.replace(`"playoff": 4`, `"playoff": 5`)))
-    expect ended.has("Rebate 2,760,000.00") and ended.has("- matches: met (7 counted, 6 required)")
-  })
-}
-
-test "a game is owed once a later game of its series has been played" with scenarios {
-  with_example(() => {
-    game_6 = `{"id": "playoff-6", "category": "playoff", "kickoff": "2027-05-14T20:00:00+01:00", `
-      + `"if_series_reaches": {"series": "playoff", "game": 6}},`
-    write_file("s", schedule.replace("[", "[{game_6}"))
-    found = rows(run_on(open_series().replace(`"played": [`, `"played": [{"id": "playoff-6"},`)))
-    expect found.has("Loss 2,781,818.18") and found.has("Rebate 2,481,818.18")
-  })
-}
-
-// The south derby is moved to a Sunday at 20:00, and a slot for Sunday nights is listed first.
-fn on_sunday_night(percent: Int) -> List<Text> {
-  slot = `{"name": "sunday night", "days": ["sun"], "from": "19:00", "until": "22:00", "percent": `
-    + "{percent}},"
-  write_file("c", contract.replace(`{"name": "prime",`, slot + `{"name": "prime",`))
-  rows(run_on(delivery.replace("2027-03-07T12:30", "2027-03-07T20:00")))
-}
-
-test "a derby is in prime time though an earlier slot of the same worth covers it" with scenarios {
-  with_example(() => {
-    found = on_sunday_night(100)
-    expect found.has("south-derby derby, prime derby, sunday night 0.00")
-    expect found.has("- prime-time derbies: met (2 counted, 2 required)")
-    expect found.has("Rebate 1,200,000.00") and found.has("Right to terminate: no")
-  })
-}
-
-test "a derby isn't in prime time if an earlier slot values it for less" with scenarios {
-  with_example(() => {
-    found = on_sunday_night(90)
-    expect found.has("south-derby derby, prime derby, sunday night 180,000.00")
-    expect found.has("- prime-time derbies: missed (1 counted, 2 required)")
-    expect found.has("Rebate 1,380,000.00") and found.has("Right to terminate: yes")
-  })
-}
-
-test "a match that's moved within its slot is as promised, whatever other slots cover it"
-    with scenarios {
-  with_example(() => {
-    late = `{"name": "late", "from": "21:00", "until": "23:00", "percent": 60},`
-    write_file("c", contract.replace(`{"name": "weekend",`, late + `{"name": "weekend",`))
-    moved = delivery.replace(`"round-1"`, `"round-1", "kickoff": "2026-09-05T21:30:00+01:00"`)
-    expect run_on(moved) == CommandResult { stdout: statement }
-  })
-}
 
 fn with_notice(day: Str, text: Str) -> Text {
   text.replace(`"played"`, `"notice_served": "` + day + `", "played"`)
