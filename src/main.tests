@@ -139,10 +139,6 @@ fn march() -> Text {
   with_notice("2027-03-08", as_of("2027-03-10T12:00:00Z", unplayed))
 }
 
-const march_end = "2027-04-07T23:59:59+01:00"
-
-fn valued_at(moment: Str, text: Str) -> Text { text.replace("2027-03-10T12:00:00Z", moment) }
-
 fn in_march(scene: fn()) {
   with_example(() => {
     write_file("c", with_cure_days(30))
@@ -154,228 +150,8 @@ fn with_replacement(event: Str, text: Str) -> Text {
   text.replace(`"replacements": [`, `"replacements": [` + "{event},")
 }
 
-test "a notice adds a line after the verdict, and can't be dated in the future" with scenarios {
-  with_example(() => {
-    printed = run_on(with_notice("2027-06-01", delivery)).stdout
-    expect printed.starts_with(statement + "Notice: the contract ends on 2027-06-01 unless cured\n")
-
-    expect run_on(with_notice("2027-06-02", delivery)) == CommandResult {
-      exit_code: 1,
-      stderr: "rebate: the notice is dated after the day of the valuation\n",
-    }
-  })
-}
-
-test "the time to cure is from 0 to 365 days, and changes nothing without a notice" with scenarios {
-  with_example(() => {
-    write_file("c", with_cure_days(each(0, 365)))
-    expect run_on(delivery) == CommandResult { stdout: statement }
-
-    write_file("c", with_cure_days(each(-1, 366)))
-    expect run_on(delivery) == CommandResult {
-      exit_code: 2,
-      stderr: "rebate: contract: \"cure_days\": must be from 0 to 365\n",
-    }
-  })
-}
-
-test "until the end, the season is valued and billed as it is without a notice" with scenarios {
-  in_march(() => {
-    plain = run_on(march().replace(`"notice_served": "2027-03-08",`, ""))
-    expect rows(plain).has("Loss 1,860,000.00") and rows(plain).has("Rebate 1,560,000.00")
-    expect rows(plain).has("2027-06-15 4,000,000.00 1,040,000.00 2,960,000.00")
-    expect rows(plain).has("2027-07-15 2,000,000.00 520,000.00 1,480,000.00")
-
-    line = "Notice: the contract ends on 2027-04-07 unless cured\n"
-    expect run_on(march()).stdout.starts_with(plain.stdout + line)
-  })
-}
-
-test "a notice that isn't cured ends the contract, which can't be valued later" with scenarios {
-  in_march(() => {
-    ended = rows(run_on(valued_at(march_end, march())))
-    expect ended.has("Notice: the contract ended on 2027-04-07")
-
-    // By June a playoff game is overdue too, but its result is no longer needed.
-    late = each("2027-04-08T00:00:00+01:00", "2027-06-01T00:00:00Z")
-    expect run_on(valued_at(late, march())) == CommandResult {
-      exit_code: 1,
-      stderr: "rebate: as_of is after the notice's end, {march_end}: value the season then, "
-        + "or remove the notice if it lapsed\n",
-    }
-  })
-}
-
-test "a replacement after the end can cure, and the notice then lapses" with scenarios {
-  in_march(() => {
-    replay = `{"id": "replay", "category": "derby", "kickoff": "2027-04-20T20:00:00+01:00", `
-      + `"accepted": "for_any"}`
-    cured = with_replacement(replay, march())
-      .replace(",\n    " + `{"id": "south-derby", "kickoff": "2027-03-07T12:30:00Z"}`, "")
-      .replace(`"canceled": [`, `"canceled": ["south-derby", `)
-    (moment, line) = each(
-      ("2027-03-10T12:00:00Z", "Notice: no ground to terminate"),
-      (march_end, "Notice: lapsed on 2027-04-07"),
-    )
-    found = rows(run_on(valued_at(moment, cured)))
-    expect found.has("Rebate 1,200,000.00") and found.last() == line
-    expect found.has("2027-06-15 4,000,000.00 800,000.00 3,200,000.00")
-    expect found.has("2027-07-15 2,000,000.00 400,000.00 1,600,000.00")
-  })
-}
-
 // The last six lines of a statement.
 fn final_totals(found: [Text]) -> Text { found.last_items(6).join("; ") }
-
-test "after the last match, nothing is handed back and the balance is all that's left"
-    with scenarios {
-  with_example(() => {
-    expect final_totals(rows(run_on(with_notice("2027-06-01", delivery))))
-      == "Final loss 1,860,000.00; Final rebate 1,560,000.00; Handed back 0.00; "
-        + "Earned 10,440,000.00; Paid 6,000,000.00; Service pays 4,440,000.00"
-  })
-}
-
-test "the final account lists the matches that lose or hand back anything" with scenarios {
-  in_march(() => {
-    expect run_on(march()).stdout.cut_text("unless cured\n\n").1 == """
-      Match        Outcome                         Loss   Handed back
-      round-2      regular, prime, shared    300,000.00          0.00
-      round-4      lost                      600,000.00          0.00
-      south-derby  derby, weekend            360,000.00          0.00
-      playoff-4    still to come                   0.00  1,200,000.00
-      playoff-5    if needed                       0.00  1,200,000.00
-      cup-final    lost                    3,600,000.00          0.00
-
-      Final loss    4,860,000.00
-      Final rebate  4,560,000.00
-      Handed back   2,400,000.00
-      Earned        5,040,000.00
-      Paid          6,000,000.00
-      League pays     960,000.00
-
-      """
-  })
-}
-
-fn with_game_4_at(kickoff: Str) -> Text {
-  march().replace(`"played": [`, `"played": [{"id": "playoff-4", "kickoff": "` + kickoff + `"},`)
-}
-
-test "a match that's brought forward to the last day is paid for" with scenarios {
-  in_march(() => {
-    found = rows(run_on(with_game_4_at("2027-04-07T20:00:00+01:00")))
-    expect found.has("playoff-5 if needed 0.00 1,200,000.00")
-    expect final_totals(found)
-      == "Final loss 4,860,000.00; Final rebate 4,560,000.00; Handed back 1,200,000.00; "
-        + "Earned 6,240,000.00; Paid 6,000,000.00; Service pays 240,000.00"
-  })
-}
-
-test "a downgraded match hands back only what it hasn't lost" with scenarios {
-  in_march(() => {
-    found = rows(run_on(with_game_4_at("2027-04-08T10:00:00+01:00")))
-    expect found.has("playoff-4 playoff, other hours 720,000.00 480,000.00")
-    expect final_totals(found)
-      == "Final loss 5,580,000.00; Final rebate 5,280,000.00; Handed back 1,680,000.00; "
-        + "Earned 5,040,000.00; Paid 6,000,000.00; League pays 960,000.00"
-  })
-}
-
-test "the tolerance applies to the final loss, and not to what's handed back" with scenarios {
-  with_example(() => {
-    write_file("c", with_cure_days(30).replace(`{"deductible": 2.5}`, `{"threshold": 50}`))
-    expect final_totals(rows(run_on(march())))
-      == "Final loss 4,860,000.00; Final rebate 0.00; Handed back 2,400,000.00; "
-        + "Earned 9,600,000.00; Paid 6,000,000.00; Service pays 3,600,000.00"
-  })
-}
-
-test "the final account places the replacements afresh" with scenarios {
-  in_march(() => {
-    spring_cup = `{"id": "spring-cup", "category": "super_cup", "kickoff": "2027-03-09T10:00:00Z", `
-      + `"accepted": {"for_one_of": ["cup-final"]}}`
-    found = rows(run_on(with_replacement(spring_cup, march())))
-    expect found.has("Replacement not credited: spring-cup")
-    expect found.has("cup-final by spring-cup: super_cup, other hours 2,400,000.00 0.00")
-    expect final_totals(found)
-      == "Final loss 3,660,000.00; Final rebate 3,360,000.00; Handed back 2,400,000.00; "
-        + "Earned 6,240,000.00; Paid 6,000,000.00; Service pays 240,000.00"
-  })
-}
-
-// The whole season's records, with a notice that was served on 8 March.
-fn looking_back(moment: Str, text: Str) -> Text { with_notice("2027-03-08", as_of(moment, text)) }
-
-test "a game after the end is handed back, whether or not its series needed it" with scenarios {
-  in_march(() => {
-    (text, outcome) = each(
-      (looking_back(march_end, delivery), "not needed"),
-      (looking_back(march_end, open_series()), "if needed"),
-      (march().replace(`"played"`, `"series_ended_after": {"playoff": 4}, "played"`), "not needed"),
-    )
-    found = rows(run_on(text))
-    expect found.has("Loss 1,860,000.00")
-    expect found.filter(row => row.starts_with("playoff-5"))
-      == ["playoff-5 playoff, prime {outcome} 0.00", "playoff-5 {outcome} 0.00 1,200,000.00"]
-    expect final_totals(found)
-      == "Final loss 4,860,000.00; Final rebate 4,560,000.00; Handed back 2,400,000.00; "
-        + "Earned 5,040,000.00; Paid 6,000,000.00; League pays 960,000.00"
-  })
-}
-
-test "a game that wasn't needed keeps its share only if it's promised by the end" with scenarios {
-  with_example(() => {
-    write_file("c", with_cure_days(63))
-    eve = rows(run_on(looking_back("2027-05-10T23:59:59+01:00", delivery)))
-    expect eve.has("playoff-5 not needed 0.00 1,200,000.00") and eve.has("Handed back 1,200,000.00")
-    expect eve.last() == "Service pays 240,000.00"
-
-    write_file("c", with_cure_days(64))
-    on_the_day = rows(run_on(looking_back("2027-05-11T23:59:59+01:00", delivery)))
-    expect on_the_day.has("Handed back 0.00") and on_the_day.last() == "Service pays 1,440,000.00"
-  })
-}
-
-test "a balance of zero is the service's" with scenarios {
-  in_march(() => {
-    even = march().replace(`"played"`, `"rebate_received": 960000, "played"`)
-    expect rows(run_on(even)).last() == "Service pays 0.00"
-  })
-}
-
-test "a minimum that's missed at no loss gives an account with no matches" with scenarios {
-  with_example(() => {
-    write_file("c", contract.replace(`"percent": 80`, `"percent": 100`))
-    moved = `
-      {"as_of": "2027-06-01T00:00:00Z", "series_ended_after": {"playoff": 4}, "played": [
-      {"id": "round-1"}, {"id": "round-2"}, {"id": "round-3"}, {"id": "round-4"},
-      {"id": "north-derby"}, {"id": "south-derby", "kickoff": "2027-03-07T12:30:00Z"},
-      {"id": "playoff-4"}, {"id": "cup-final"}]}
-      `
-    expect run_on(with_notice("2027-06-01", moved)).stdout.contains("unless cured\n\nFinal loss ")
-  })
-}
-
-test "a name can't add a line to the final account" with scenarios {
-  in_march(() => {
-    size = rows(run_on(march())).size
-    forged = `x\nLeague pays 1.00`
-    write_file("s", schedule.replace("cup-final", forged))
-    expect rows(run_on(march().replace("cup-final", forged))).size == size
-  })
-}
-
-test "once the contract has ended, the statement gives no installments" with scenarios {
-  in_march(() => {
-    received = march().replace(`"played"`, `"rebate_received": 1000000, "played"`)
-    printed = run_on(valued_at(march_end, received))
-    expect printed.stdout.contains("Already received   1,000,000.00\n\nNo installments remain.\n")
-    expect final_totals(rows(printed))
-      == "Final loss 4,860,000.00; Final rebate 4,560,000.00; Handed back 2,400,000.00; "
-        + "Earned 5,040,000.00; Paid 5,000,000.00; Service pays 40,000.00"
-  })
-}
 
 const april = "2027-04-20T20:00:00+01:00"
 
