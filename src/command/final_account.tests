@@ -1,6 +1,6 @@
 // What's owed if a notice ends the contract.
 import server/scenarios
-import ./example { Files, example, final_totals, for_only, march, march_end }
+import ./example { Files, example, final_totals, for_any, for_only, march, march_end }
 
 // The whole season's records, valued at the end of a notice that was served on 8 March.
 fn looking_back(cure_days: Int, end: Str) -> Files {
@@ -65,6 +65,20 @@ test "the final account places the replacements afresh" with scenarios {
   expect final_totals(found)
     == "Final loss 3,660,000.00; Final rebate 3,360,000.00; Handed back 2,400,000.00; "
       + "Earned 6,240,000.00; Paid 6,000,000.00; Service pays 240,000.00"
+}
+
+test "canceling a match after the end keeps the league more than the tolerance, if a spare fills it"
+    with scenarios {
+  spare = march()
+    .offering("gala", "playoff", "2027-03-01T20:00:00Z", for_any)
+    .offering("x", "regular", "2027-03-02T20:00:00Z", for_any)
+  left = spare.rows()
+  expect left.has("Final loss 4,260,000.00") and left.has("Handed back 2,400,000.00")
+  expect left.last() == "League pays 360,000.00"
+
+  canceled = spare.canceling("playoff-4").rows()
+  expect canceled.has("Final loss 4,260,000.00") and canceled.has("Handed back 1,200,000.00")
+  expect canceled.last() == "Service pays 840,000.00"
 }
 
 test "a game after the end is handed back, whether or not its series needed it" with scenarios {

@@ -28,6 +28,16 @@ test "a kickoff may be 365 days before the first promised match, and no more" wi
     == refused(`"south-derby" kicks off more than 365 days before the first promised match`)
 }
 
+test "a match can't be promised for after the last day, but its replacement may be later"
+    with scenarios {
+  expect example().in_contract("2027-06-30", "2027-05-21").run()
+    == refused(`"cup-final" is promised for after the contract's last day`)
+
+  found = example().in_contract("2027-06-30", "2027-05-22").rows()
+  expect found.has("Rebate 1,560,000.00")
+  expect found.has("cup-final final, prime by super-cup: super_cup, prime 600,000.00")
+}
+
 test "the service may have received the whole fee, and no more" with scenarios {
   expect example().having_received("12000000").rows().has("To pay back 10,440,000.00")
   expect example().having_received(each("12000000.01", "15600000")).run()

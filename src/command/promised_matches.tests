@@ -38,6 +38,19 @@ test "a derby that's staged later meets its minimum, but isn't a final's equal" 
   expect unequal.has("Loss 3,300,000.00") and unequal.has("Right to terminate: yes")
 }
 
+test "a match that was promised as shared is exclusive as a replacement, unless it says otherwise"
+    with scenarios {
+  (is_shared, rebate) = each((false, "1,300,000.00"), (true, "1,607,692.31"))
+  cup_tie = `{"id": "cup-tie", "category": "regular", "kickoff": "2027-01-09T20:00:00Z",`
+    + "\n     \"accepted\": \"for_any\"},"
+  found = example()
+    .in_schedule(`"round-4"`, `"round-4", "is_exclusive": false`)
+    .in_delivery(cup_tie, "")
+    .offering("round-4", "regular", april, for_only("round-3"), is_shared)
+    .rows()
+  expect found.has("Rebate {rebate}")
+}
+
 test "a promised match can't be offered in another category, or twice" with scenarios {
   expect example().offering("round-4", "derby", april, for_only("round-4")).run()
     == refused(`"round-4" has one category in the schedule, and another as a replacement`)
@@ -122,4 +135,15 @@ test "a match that's offered just as it was promised is still to come" with scen
   expect found.has("playoff-4 playoff, prime still to come 0.00")
   expect found.has("Replacement not credited: playoff-4")
   expect found.last() == "League pays 960,000.00"
+}
+
+test "an undecided game that was staged early counts only if it's in played" with scenarios {
+  offered = march().offering("playoff-5", "playoff", early, for_only("playoff-5"))
+  canceled = offered.canceling("playoff-5").rows()
+  expect canceled.has("playoff-5 playoff, prime if needed 0.00")
+  expect canceled.has("Handed back 2,400,000.00") and canceled.last() == "League pays 960,000.00"
+
+  played = offered.playing("playoff-5", early).rows()
+  expect played.has("Handed back 1,200,000.00") and played.last() == "Service pays 240,000.00"
+  expect [canceled, played].all(found => found.has("Replacement not credited: playoff-5"))
 }
