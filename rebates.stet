@@ -11,6 +11,7 @@ import ./src/losses { Loss }
 import ./src/notices
 import ./src/payments
 import ./src/placing
+import ./src/placing/budgets
 import ./src/problems
 import ./src/replacements
 import ./src/seasons
@@ -89,7 +90,7 @@ pub fn revalue(
   contract: Contract,
   schedule: [Promise],
   delivery: Delivery,
-  effort: Size = placing.default_effort,
+  effort: Size = budgets.default_effort,
 ) -> Statement fails Problem {
   // One delivered match fills at most one place.
   claim if succeeds { seasons.have_distinct_ids(schedule, delivery.replacements) }

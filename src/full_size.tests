@@ -3,7 +3,7 @@
 import random
 import ./contracts { Category, Contract, Minimum, Number }
 import ./payments { Installment }
-import ./placing { default_effort }
+import ./placing/budgets { default_effort }
 import ../rebates { Statement, revalue }
 import ./samples { may_day, offer, played, promise }
 import ./seasons { Delivery, Played, Promise, Replacement }

@@ -5,7 +5,7 @@ import ./accounts { FinalAccount }
 import ./amounts { Money }
 import ./contracts { Contract }
 import ./payments { Settlement }
-import ./placing { default_effort }
+import ./placing/budgets { default_effort }
 import ./problems { Problem }
 import ../rebates { Statement, revalue }
 import ./seasons { Delivery, Place, Promise }

@@ -3,6 +3,7 @@
 import random
 import ./assignment
 import ./contracts { Contract, Minimum, Points }
+import ./placing/budgets { Budget, default_effort }
 import ./problems { Problem }
 import ./replacements { Offer }
 import ./seasons { Place }
@@ -46,23 +47,10 @@ pub data Placing {
   headroom: Points,
 }
 
-// Meeting overlapping minimums is as hard as set cover, so a search could go on for years. This is
-// about how many times it may weigh a pair, for its credit or for a need, unless it runs out of
-// steps first. It always follows its first lead to the end.
-pub const default_effort = 1_000_000_000
-
 // How many times a branch's prices are adjusted before it's split.
 const pricing_rounds = 25
 
-// A *step* is a fairer measure of time than the effort, since it counts the solver's work too. The
-// search takes this many, a few tenths of a second, before it stops to rework its best plan.
-const steps_before_reworking = 100_000_000
-
-// The most steps for reworking a plan, in all and for each part of it that's placed again.
-const reworking_steps = 300_000_000
-const steps_per_part = 2_000_000
-
-// The points of all the places have to add up to an Int above 0. Fails if the effort runs out
+// The points of all the places have to add up to an Int above 0. Fails if the budget runs out
 // before it's known whether the minimums can be met.
 pub fn choose(
   contract: Contract,
@@ -159,19 +147,14 @@ fn Branch.split(self, pairs: [Pair]) -> List<Branch> {
 }
 
 type Search {
-  effort_left: Int,
-  steps_left: i128,
-  free_branches: Int,  // how many more it may open whatever the effort
+  budget: Budget,
   open: List<Branch> = [],
   found: List<Pair>? = none,  // the best plan so far that meets every need
   credit: Int = -1,           // what that plan earns
 }
 
-fn Search.has_effort(self) -> Bool { @effort_left > 0 and @steps_left > 0 }
-
 fn Search.next(edit self) -> Branch? {
-  @free_branches -= 1
-  if @free_branches >= 0 or @has_effort() { @open.pop() } else { none }
+  if @budget.pay_for_branch() { @open.pop() } else { none }
 }
 
 fn Search.can_improve_in(self, branch: Branch) -> Bool { branch.ceiling > @credit }
@@ -181,13 +164,12 @@ fn Search.solve(edit self, board: Board, branch: Branch, favored: [Need]) -> Lis
   Solution { plan, steps } = board.best(branch, favored)
   pairs = board.offers.size * board.places.size
   tallies = plan.size * board.needs.size
-  @effort_left -= pairs * (favored.size + 1) + tallies
-  @steps_left -= steps + tallies
+  @budget.spend(effort: pairs * (favored.size + 1) + tallies, steps: steps + tallies)
   plan
 }
 
 // The same, and keeps the plan if it's the best so far.
-fn Search.step(edit self, board: Board, branch: Branch, favored: [Need]) -> List<Pair> {
+fn Search.solve_and_keep(edit self, board: Board, branch: Branch, favored: [Need]) -> List<Pair> {
   plan = @solve(board, branch, favored)
   credit = board.total_credit(plan)
   if credit > @credit and board.needs.all(need => board.surplus(plan, need) >= 0) {
@@ -198,23 +180,11 @@ fn Search.step(edit self, board: Board, branch: Branch, favored: [Need]) -> List
   plan
 }
 
-// One pass of the solver can look at each pair dozens of times, so the effort alone could last for
-// minutes. This allows a few seconds where up to 100 replacements can be placed. It grows with the
-// square of any more, since even the first few plans of a large board take that much longer.
-fn Board.step_limit(self, effort: Size) -> i128 {
-  side = i128(max(min(@offers.size, @places.size), 100))
-  i128(max(effort, default_effort)) * 5 / 4 * side * side / (100 * 100)
-}
-
 // Searches by branch and bound. Returns the best plan that it found to meet every need, and the
-// branches that it had no effort left for.
+// branches that its budget left no room for.
 fn Board.meet_needs(self, effort: Size) -> (List<Pair>?, List<Branch>) {
-  var search = Search {
-    effort_left: effort,
-    steps_left: @step_limit(effort),
-    free_branches: @needs.size,
-  }
-
+  side = min(@offers.size, @places.size)
+  var search = Search { budget: budgets.for_search(effort, side, @needs.size) }
   var root = Branch { prices: List.filled(@needs.size, 0) }
   richest = @explore(root, edit search)
   while search.found is none {
@@ -234,23 +204,23 @@ fn Board.meet_needs(self, effort: Size) -> (List<Pair>?, List<Branch>) {
   }
 
   search.open = [root]
-  @work_through(edit search, steps_before_reworking)
+  @work_through(edit search, budgets.steps_before_reworking)
   if search.open.is_empty() { return (search.found, []) }
 
   // The reworked plan is kept apart. It would change the prices that the search tries, and so could
   // keep it from a better plan that it would have found.
-  reworked = @rework(edit root, search, min(effort, reworking_steps))
+  reworked = @rework(edit root, search, budgets.for_reworking(effort))
   if not reworked.can_improve_in(root) { return (reworked.found, []) }
 
-  @work_through(edit search, Int.max_value())
+  @work_through(edit search, budgets.all_steps)
   best = if reworked.credit > search.credit { reworked.found } else { search.found }
   (best, search.open.map(branch => Branch { ..branch, ceiling: min(branch.ceiling, root.ceiling) }))
 }
 
-// Explores the open branches until there are none, or the effort or these steps have run out.
+// Explores the open branches until there are none, or the budget or these steps have run out.
 fn Board.work_through(self, edit search: Search, steps: Int) {
-  stop_at = search.steps_left - steps
-  while search.steps_left > stop_at {
+  stop_at = search.budget.steps_left - steps
+  while search.budget.steps_left > stop_at {
     var branch = search.next() else return
     @tighten(edit branch, edit search)
     if search.can_improve_in(branch) { _ = @explore(branch, edit search) }
@@ -260,21 +230,14 @@ fn Board.work_through(self, edit search: Search, steps: Int) {
 // Improves on the best plan so far, by placing a random part of it again and again. Where many
 // replacements are alike, the whole search gets lost among placings that tie, but a part is small
 // enough to search. A better plan also gives better prices, so the root's ceiling falls to meet it.
-fn Board.rework(self, edit root: Branch, so_far: Search, steps: Int) -> Search {
-  var search = Search {
-    effort_left: Int.max_value(),
-    steps_left: steps,
-    free_branches: 0,
-    found: so_far.found,
-    credit: so_far.credit,
-  }
-
+fn Board.rework(self, edit root: Branch, so_far: Search, budget: Budget) -> Search {
+  var search = Search { budget, found: so_far.found, credit: so_far.credit }
   var rng = random.new(0), round = 0  // The seed is fixed, so a season always gets the same answer.
-  while search.has_effort() and search.can_improve_in(root) {
+  while not search.budget.is_spent() and search.can_improve_in(root) {
     plan = search.found else panic("there's no plan to rework")
     freed = min(rng.between(8, 32), plan.size)
     search.open = [Branch { ..root, reserved: rng.sample(plan, plan.size - freed) }]
-    @work_through(edit search, steps_per_part)
+    @work_through(edit search, budgets.steps_per_part)
 
     // Pricing the whole board takes about as long as several parts.
     round += 1
@@ -287,9 +250,9 @@ fn Board.rework(self, edit root: Branch, so_far: Search, steps: Int) -> Search {
 // Adjusts a branch's prices for some rounds, or until its ceiling rules it out.
 fn Board.tighten(self, edit branch: Branch, edit search: Search) {
   for _ in 0..pricing_rounds {
-    if not search.has_effort() or not search.can_improve_in(branch) { break }
+    if search.budget.is_spent() or not search.can_improve_in(branch) { break }
 
-    plan = search.step(self, branch, @priced_needs(branch).filter(need => need.price > 0))
+    plan = search.solve_and_keep(self, branch, @priced_needs(branch).filter(need => need.price > 0))
     @reprice(edit branch, plan, search.credit)
   }
 }
@@ -302,21 +265,21 @@ fn Board.bid_for_needs(self, richest: [Pair], edit search: Search) {
   // Small raises give up the least credit. They grow, so there are at most about 270 rounds.
   at_stake = i128(@total_credit(richest) - search.credit)
   var raise = at_stake / 4_096 + 1
-  while raise <= at_stake and search.has_effort() {
+  while raise <= at_stake and not search.budget.is_spent() {
     if needs.all(need => @surplus(plan, need) >= 0) { return }
 
     for edit need in needs {
       if @surplus(plan, need) < 0 { need.price = min(need.price + raise, top_price) }
     }
 
-    plan = search.step(self, Branch {}, needs.filter(need => need.price > 0))
+    plan = search.solve_and_keep(self, Branch {}, needs.filter(need => need.price > 0))
     raise += raise / 32 + 1
   }
 }
 
 // Returns a branch's richest plan, and splits the branch unless that plan settles it.
 fn Board.explore(self, take branch: Branch, edit search: Search) -> List<Pair> {
-  richest = search.step(self, branch, [])
+  richest = search.solve_and_keep(self, branch, [])
   branch.ceiling = min(branch.ceiling, @total_credit(richest))
   if search.can_improve_in(branch)
       and @pairs_to_reserve(branch, richest, edit search) is some(pairs) {
@@ -340,7 +303,7 @@ fn Board.reprice(self, edit branch: Branch, plan: [Pair], credit_to_beat: Int) {
   paid = needs.sum(need => need.price * @surplus(plan, need)) + @total_credit(plan)
   if paid < branch.ceiling { branch.ceiling = Int(max(paid, 0)) / @grain * @grain }
 
-  // Polyak's step moves the prices toward those that give the lowest ceiling.
+  // Polyak's rule moves the prices toward those that give the lowest ceiling.
   slopes = needs.map(need => {
     surplus = @surplus(plan, need)
     if need.price > 0 { surplus } else { min(surplus, 0) }
