@@ -108,10 +108,22 @@ pub spec fn Promise.latest_kickoff(self, delivery: Delivery) -> Moment {
   entry.kickoff else @kickoff
 }
 
+// A match's entry in `played`, with what it leaves out taken from the promise.
+pub data Showing { kickoff: Moment, is_exclusive: Bool }
+
+// Returns none if the match isn't listed in `played`.
+pub fn as_played(promise: Promise, delivery: Delivery) -> Showing? {
+  entry = try delivery.played.first_where(one => one.id == promise.id)
+  Showing {
+    kickoff: entry.kickoff else promise.kickoff,
+    is_exclusive: entry.is_exclusive else promise.is_exclusive,
+  }
+}
+
 pub fn Promise.kicks_off_after(self, moment: Moment, delivery: Delivery) -> Bool {
   claim result == (@latest_kickoff(delivery) > moment)
 
-  (delivery.played.first_where(entry => entry.id == @id)?.kickoff else @kickoff) > moment
+  (as_played(self, delivery)?.kickoff else @kickoff) > moment
 }
 
 // Every match that's known to be owed was played, and wasn't moved or shared.
@@ -162,9 +174,8 @@ fn check_offered_matches(schedule: [Promise], delivery: Delivery) {
     promise = promises.get(event.id) else continue
     if event.category != promise.category { fail Problem.replacement_of_other_category(event.id) }
 
-    played = delivery.played.first_where(entry => entry.id == promise.id) else continue
-    if event.kickoff != (played.kickoff else promise.kickoff)
-        or event.is_exclusive != (played.is_exclusive else promise.is_exclusive) {
+    played = as_played(promise, delivery) else continue
+    if event.kickoff != played.kickoff or event.is_exclusive != played.is_exclusive {
       fail Problem.replacement_differs_from_played(event.id)
     }
   }
@@ -182,8 +193,7 @@ pub fn check_awaited_matches(schedule: [Promise], places: [Place], delivery: Del
     event = events.get(promise.id) else continue
     if event.kickoff == promise.kickoff and event.is_exclusive == promise.is_exclusive { continue }
 
-    is_listed =
-      delivery.played.any(entry => entry.id == promise.id) or delivery.canceled.has(promise.id)
+    is_listed = as_played(promise, delivery) is not none or delivery.canceled.has(promise.id)
     if not is_listed { fail Problem.replacement_differs_from_promise(promise.id) }
   }
 }

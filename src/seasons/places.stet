@@ -167,20 +167,17 @@ fn fate_of(
   owing: Obligation,
   delivery: Delivery,
 ) -> Fate {
-  played = delivery.played.first_where(entry => entry.id == promise.id)
-    else return fate_if_unplayed(promise, owing, delivery)
+  played = as_played(promise, delivery) else return fate_if_unplayed(promise, owing, delivery)
   if delivery.canceled.has(promise.id) { fail Problem.played_and_canceled(promise.id) }
   if owing is :lapsed { fail Problem.played_after_series_ended(promise.id) }
 
   // Its new kickoff is still to come, or it would have been played, and so be owed.
   if owing is :undecided { return :if_needed }
 
-  kickoff = local.to_local(played.kickoff else promise.kickoff)
+  kickoff = local.to_local(played.kickoff)
   if kickoff.date > contract.last_day { return :lost }
 
-  :delivered(
-    contract.value(promise.category, kickoff, played.is_exclusive else promise.is_exclusive)
-  )
+  :delivered(contract.value(promise.category, kickoff, played.is_exclusive))
 }
 
 fn fate_if_unplayed(promise: Promise, owing: Obligation, delivery: Delivery) -> Fate {

@@ -63,6 +63,5 @@ fn games_reached(schedule: [Promise], delivery: Delivery) -> List<SeriesGame> {
 fn has_kicked_off(promise: Promise, delivery: Delivery) -> Bool {
   claim result == promise.has_been_played(delivery)
 
-  delivery.played.first_where(entry => entry.id == promise.id) is some(played)
-    and (played.kickoff else promise.kickoff) <= delivery.as_of
+  as_played(promise, delivery) is some(played) and played.kickoff <= delivery.as_of
 }
