@@ -13,6 +13,7 @@ import ./src/payments
 import ./src/placing
 import ./src/placing/budgets
 import ./src/problems
+import ./src/promised_matches
 import ./src/replacements
 import ./src/seasons
 import ./src/slots
@@ -264,8 +265,8 @@ pub fn revalue(
 
   spec unfilled = places
   offers = replacements.value_all(contract, local, delivery.replacements)
-  seasons.check_awaited_matches(schedule, places, delivery)
-  replacements.check_offers_are_free(contract, places, offers)
+  promised_matches.check_awaited_are_as_promised(schedule, places, delivery)
+  promised_matches.check_none_counts_twice(contract, places, offers)
   limits.check(contract, local, schedule, delivery)
   chosen = placing.choose(contract, places, offers, effort)
   unused_replacements = replacements.fill(edit places, contract, offers, chosen.places)

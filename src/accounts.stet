@@ -7,6 +7,7 @@ import ./losses { Loss }
 import ./payments
 import ./placing
 import ./problems { Problem }
+import ./promised_matches
 import ./replacements
 import ./seasons { Delivery, Place, Promise }
 
@@ -235,7 +236,7 @@ fn place_afresh(
   var places = seasons.find_places(contract, local, schedule, delivery)
   in_time = delivery.replacements.filter(event => event.kickoff <= end)
   offers = replacements.value_all(contract, local, in_time)
-  replacements.check_offers_are_free(contract, places, offers)
+  promised_matches.check_none_counts_twice(contract, places, offers)
 
   // With no minimums to meet, the search's first placing is the best, so it's never cut short.
   chosen = placing.choose(Contract { ..contract, minimums: [] }, places, offers)

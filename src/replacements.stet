@@ -1,7 +1,6 @@
 // Which replacement may fill which place. The module placing chooses among those that may.
 import zone
 import ./contracts { Airing, Contract }
-import ./problems { Problem }
 import ./seasons { Acceptance, Place, Promise, Replacement, Substitute }
 
 // A replacement, as the contract values it.
@@ -38,36 +37,12 @@ pub fn Offer.may_fill(self, place: Place, contract: Contract) -> Bool {
 }
 
 // No offer that may fill a place is a match that counts in its own.
-spec fn are_free(contract: Contract, places: [Place], offers: [Offer]) -> Bool {
+pub spec fn are_free(contract: Contract, places: [Place], offers: [Offer]) -> Bool {
   every offer in offers {
     every own in places {
       if own.id == offer.id and own.fate is :delivered(_) | :to_come | :if_needed {
         every place in places { not offer.may_fill(place, contract) }
       }
-    }
-  }
-}
-
-// A match that still counts in its own place can't fill another as well. It isn't just left out,
-// since that could put the minimums out of reach, and so free the other offers to earn more.
-pub fn check_offers_are_free(contract: Contract, places: [Place], offers: [Offer]) {
-  claim succeeds == are_free(contract, places, offers)
-
-  var counted = Set<Text>()
-  for at, place in places {
-    invariant every id: Text {
-      counted.has(id) == any own in places[..at] {
-        own.id == id and own.fate is :delivered(_) | :to_come | :if_needed
-      }
-    }
-
-    if place.fate is :delivered(_) | :to_come | :if_needed { counted.add(place.id) }
-  }
-
-  lost = places.filter(place => place.fate is :lost)
-  for offer in offers {
-    if counted.has(offer.id) and lost.any(place => offer.may_fill(place, contract)) {
-      fail Problem.counted_in_two_places(offer.id)
     }
   }
 }

@@ -8,6 +8,7 @@ import zone
 import ./amounts { Money }
 import ./contracts { Airing, Contract, Points }
 import ./problems { Problem, check_distinct, check_references }
+import ./promised_matches
 
 pub type GameNumber = Int where it >= 1, "must be at least 1"
 pub data SeriesGame { series: Text, game: GameNumber }
@@ -161,39 +162,5 @@ fn check_names(schedule: [Promise], delivery: Delivery) {
   check_references(:series, delivery.series_abandoned, name => series.has(name))
   for name in delivery.series_abandoned {
     if delivery.series_ended_after.has(name) { fail Problem.ended_and_abandoned(name) }
-  }
-}
-
-// A replacement with a promise's id is that match, so their records have to agree.
-fn check_offered_matches(schedule: [Promise], delivery: Delivery) {
-  proved require have_distinct_ids(schedule, delivery.replacements)
-  claim succeeds == delivery.offers_matches_as_recorded(schedule)
-
-  promises = Map.of(schedule, promise => (promise.id, promise))
-  for event in delivery.replacements {
-    promise = promises.get(event.id) else continue
-    if event.category != promise.category { fail Problem.replacement_of_other_category(event.id) }
-
-    played = as_played(promise, delivery) else continue
-    if event.kickoff != played.kickoff or event.is_exclusive != played.is_exclusive {
-      fail Problem.replacement_differs_from_played(event.id)
-    }
-  }
-}
-
-// With no entry in `played` or `canceled`, the promise is the only other record of such a match.
-pub fn check_awaited_matches(schedule: [Promise], places: [Place], delivery: Delivery) {
-  proved require have_distinct_ids(schedule, delivery.replacements), places.size == schedule.size
-  claim succeeds == delivery.offers_awaited_as_promised(schedule, places)
-
-  events = Map.of(delivery.replacements, event => (event.id, event))
-  for at, promise in schedule {
-    if places[at].fate is not :to_come | :if_needed { continue }
-
-    event = events.get(promise.id) else continue
-    if event.kickoff == promise.kickoff and event.is_exclusive == promise.is_exclusive { continue }
-
-    is_listed = as_played(promise, delivery) is not none or delivery.canceled.has(promise.id)
-    if not is_listed { fail Problem.replacement_differs_from_promise(promise.id) }
   }
 }

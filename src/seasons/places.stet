@@ -137,7 +137,7 @@ pub fn find_places(
   }
 
   check_names(schedule, delivery)
-  check_offered_matches(schedule, delivery)
+  promised_matches.check_category_and_played_entry(schedule, delivery)
 
   reached = games_reached(schedule, delivery)
   var places = List<Place>()
