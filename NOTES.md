@@ -60,5 +60,5 @@ These are the ones that neither SPEC.md nor README.md gives.
 
 ### Refusals
 - Unknown fields, unknown or repeated names, records that contradict each other (such as a series that both ended and was abandoned), a promise for after the last day, a schedule of no value and a minimum that the schedule itself doesn't meet are refused.
-- A refusal for a notice's dates comes before any for the season's records. Those records are checked in full, even where the final account wouldn't depend on the fault.
+- Of several faults, only the first is reported, in the order that src/refusals.stet gives. So a notice's dates come before the season's records. Those records are checked in full, even where the final account wouldn't depend on the fault.
 - A weight is at most 100,000,000, and a schedule's add up to about 900,000,000 at most, so that the arithmetic stays exact. A notice whose end is after the year 9999 is refused, and so is a balance above the largest amount, about 92 quadrillion.

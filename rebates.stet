@@ -13,7 +13,7 @@ import ./src/payments
 import ./src/placing
 import ./src/placing/budgets
 import ./src/problems
-import ./src/promised_matches
+import ./src/refusals { Checked }
 import ./src/replacements
 import ./src/seasons
 import ./src/slots
@@ -256,18 +256,10 @@ pub fn revalue(
       )
   }
 
-  contract.validate()
-  local = contract.load_zone()
-  notice_end = notices.find_end(contract, local, delivery)
-  var places = seasons.find_places(contract, local, schedule, delivery)
-  termination.check_minimums_are_scheduled(contract, places)
-  _ = losses.promised_points(places)  // The search relies on this check.
-
+  Checked { local, notice_end, places: found, offers } =
+    refusals.check_input(contract, schedule, delivery)
+  var places = found
   spec unfilled = places
-  offers = replacements.value_all(contract, local, delivery.replacements)
-  promised_matches.check_awaited_are_as_promised(schedule, places, delivery)
-  promised_matches.check_none_counts_twice(contract, places, offers)
-  limits.check(contract, local, schedule, delivery)
   chosen = placing.choose(contract, places, offers, effort)
   unused_replacements = replacements.fill(edit places, contract, offers, chosen.places)
   prove if delivery.series_ended_after.is_empty() {
@@ -280,12 +272,7 @@ pub fn revalue(
 
   Loss { total: loss, parts, least: least_loss } =
     losses.price(contract.fee, places, chosen.headroom)
-  is_surely_due = losses.after_tolerance(least_loss, contract.fee, contract.tolerance) > 0
-  if is_surely_due and is_far_above(loss, least_loss) {
-    fail Problem.loss_far_above_floor(loss, least_loss)
-  }
-
-  if not have_same_outcome(contract, least_loss, loss) { fail Problem.loss_too_close_to_call }
+  refusals.check_loss_is_settled(contract, loss, least_loss)
 
   rebate = losses.after_tolerance(loss, contract.fee, contract.tolerance)
   today = local.to_local(delivery.as_of).date
@@ -318,17 +305,4 @@ pub fn revalue(
     notice,
     final_account,
   }
-}
-
-// Whether a loss is more than a tenth above its floor.
-fn is_far_above(loss: Money, floor: Money) -> Bool {
-  10 * i128(loss.units) > 11 * i128(floor.units)
-}
-
-// Whether two losses are on the same side of the tolerance, and of the limit.
-fn have_same_outcome(contract: Contract, one: Money, other: Money) -> Bool {
-  tolerated = percent_of(contract.fee, contract.tolerance.percent())
-  (one > tolerated) == (other > tolerated)
-    and termination.passes_loss_limit(contract, one)
-      == termination.passes_loss_limit(contract, other)
 }

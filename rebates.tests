@@ -14,12 +14,6 @@ test "cancellations and downgrades add up, and the deductible comes off once" {
   expect statement.loss == 160 and statement.tolerance == 50 and statement.rebate == 110
 }
 
-test "a loss may be exactly a tenth above its floor, and not a cent more" {
-  expect not is_far_above(220, 200) and is_far_above(220.01, 200)
-  expect not is_far_above(0, 0) and is_far_above(0.01, 0)
-  expect is_far_above(90_000_000_000_000_000, 80_000_000_000_000_000)
-}
-
 test "a series that ends early doesn't raise the price of another loss" {
   games = [promise("d", "derby"), playoff_game(5)]
   swept = Delivery { ..played([]), series_ended_after: Map.of_pairs([("playoff", 4)]) }

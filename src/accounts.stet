@@ -165,7 +165,7 @@ proof fn worth_is_counted_once(
   }
 }
 
-// The contract has to have been validated.
+// The input has to have passed `refusals.check_input`.
 pub fn draw_up(
   contract: Contract,
   local: zone.Zone,
@@ -173,6 +173,8 @@ pub fn draw_up(
   delivery: Delivery,
   end: Moment,
 ) -> FinalAccount {
+  proved require seasons.have_consistent_names(schedule, delivery)
+
   claim if succeeds {
     are_placed_by(result.places, contract, local, schedule, delivery, end)
   }
@@ -229,10 +231,13 @@ fn place_afresh(
   delivery: Delivery,
   end: Moment,
 ) -> List<Place> {
+  proved require seasons.have_consistent_names(schedule, delivery)
+
   claim if succeeds {
     result.size == schedule.size and are_placed_by(result, contract, local, schedule, delivery, end)
   }
 
+  // Checked input passes these again, and `fill` needs what they show.
   var places = seasons.find_places(contract, local, schedule, delivery)
   in_time = delivery.replacements.filter(event => event.kickoff <= end)
   offers = replacements.value_all(contract, local, in_time)

@@ -29,7 +29,8 @@ pub spec fn prices_shortfalls(fee: Money, places: [Place], total: Money, parts: 
     }
 }
 
-// `headroom` is the most that another placing of the replacements could add to their credit.
+// The places have to have passed `check_can_be_priced`. `headroom` is the most that another placing
+// of the replacements could add to their credit.
 pub fn price(fee: Money, places: [Place], headroom: Points) -> Loss {
   claim if succeeds { prices_shortfalls(fee, places, result.total, result.parts) }
   claim if succeeds {
@@ -60,12 +61,9 @@ pub fn price(fee: Money, places: [Place], headroom: Points) -> Loss {
   }
 }
 
-// Games that weren't needed stay in this total. Leaving them out would raise the price of every
-// other loss, and so earn a rebate by another route.
-pub fn promised_points(places: [Place]) -> Int {
-  claim if succeeds {
-    result == places.sum(place => place.promised.points) and result > 0
-  }
+// The fee is spread over the places' worth, so that has to add up to an Int above 0.
+pub fn check_can_be_priced(places: [Place]) {
+  claim if succeeds { places.sum(place => place.promised.points) > 0 }
 
   var total = 0
   for place in places {
@@ -73,6 +71,15 @@ pub fn promised_points(places: [Place]) -> Int {
   }
 
   if total == 0 { fail Problem.worthless_schedule }
+}
+
+// Games that weren't needed stay in this total. Leaving them out would raise the price of every
+// other loss, and so earn a rebate by another route.
+pub fn promised_points(places: [Place]) -> Int {
+  claim result == places.sum(place => place.promised.points) and result > 0
+
+  total = places.sum(place => place.promised.points)
+  if total == 0 { panic("a schedule of no worth wasn't refused") }
   total
 }
 

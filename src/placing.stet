@@ -32,7 +32,7 @@ pub data Placing {
   headroom: Points,
 }
 
-// The points of all the places have to add up to an Int above 0. Fails if the budget runs out
+// The places have to have passed `losses.check_can_be_priced`. Fails if the budget runs out
 // before it's known whether the minimums can be met.
 pub fn choose(
   contract: Contract,

@@ -7,8 +7,7 @@ import time
 import zone
 import ./amounts { Money }
 import ./contracts { Airing, Contract, Points }
-import ./problems { Problem, check_distinct, check_references }
-import ./promised_matches
+import ./problems { Problem }
 
 pub type GameNumber = Int where it >= 1, "must be at least 1"
 pub data SeriesGame { series: Text, game: GameNumber }
@@ -64,6 +63,12 @@ pub spec fn have_distinct_ids(schedule: [Promise], events: [Replacement]) -> Boo
     and (every j in 0..events.size {
       every i in 0..j { events[i].id != events[j].id }
     })
+}
+
+// No id is used twice in its list, and no series is listed as both ended and abandoned.
+pub spec fn have_consistent_names(schedule: [Promise], delivery: Delivery) -> Bool {
+  have_distinct_ids(schedule, delivery.replacements)
+    and every name in delivery.series_abandoned { not delivery.series_ended_after.has(name) }
 }
 
 // A replacement with a promise's id has its category, and agrees with any entry in `played`.
@@ -135,32 +140,5 @@ pub spec fn Delivery.is_as_promised(self, schedule: [Promise]) -> Bool {
       or (@played.first_where(one => one.id == promise.id) is some(entry)
         and entry.kickoff is none
         and entry.is_exclusive is none)
-  }
-}
-
-fn check_names(schedule: [Promise], delivery: Delivery) {
-  claim if succeeds { have_distinct_ids(schedule, delivery.replacements) }
-  claim if succeeds {
-    every name in delivery.series_abandoned { not delivery.series_ended_after.has(name) }
-  }
-
-  promised_ids = schedule.map(promise => promise.id)
-  check_distinct(:event, promised_ids)
-  check_distinct(:event, delivery.replacements.map(replacement => replacement.id))
-
-  promised = Set.of(promised_ids)
-  check_references(:event, delivery.played.map(played => played.id), id => promised.has(id))
-  check_references(:event, delivery.canceled, id => promised.has(id))
-  for replacement in delivery.replacements {
-    if replacement.accepted is :for_one_of(ids) {
-      check_references(:event, ids, id => promised.has(id))
-    }
-  }
-
-  series = Set.of(schedule.filter_map(promise => promise.if_series_reaches?.series))
-  check_references(:series, delivery.series_ended_after.keys(), name => series.has(name))
-  check_references(:series, delivery.series_abandoned, name => series.has(name))
-  for name in delivery.series_abandoned {
-    if delivery.series_ended_after.has(name) { fail Problem.ended_and_abandoned(name) }
   }
 }

@@ -103,36 +103,3 @@ test "an abandoned series' games are lost unless they're listed as played, even 
   found = places([playoff_game(5), playoff_game(6)], delivery)
   expect found[0].fate is :delivered(_) and found[1].fate is :lost
 }
-
-test "an abandoned series that's unknown, repeated or also ended is refused" {
-  schedule = [playoff_game(5)]
-  var delivery = Delivery { ..played([]), series_abandoned: ["playof"] }
-  expect places(schedule, delivery) fails :unknown(:series, "playof")
-  delivery.series_abandoned = ["playoff", "playoff"]
-  expect places(schedule, delivery) fails :repeated(:series, "playoff")
-  delivery.series_abandoned = ["playoff"]
-  delivery.series_ended_after["playoff"] = each(4, 5)
-  expect places(schedule, delivery) fails :ended_and_abandoned("playoff")
-}
-
-test "records that contradict each other are refused" {
-  derby = promise("a", "derby")
-  expect places([derby, derby], played([])) fails :repeated(:event, "a")
-  expect places([derby], played(["a", "a"])) fails :repeated(:event, "a")
-  expect places([derby], played(["b"])) fails :unknown(:event, "b")
-  expect places([derby], Delivery { ..played([]), canceled: ["b"] }) fails :unknown(:event, "b")
-  expect places([derby], Delivery { ..played(["a"]), canceled: ["a"] }) fails :played_and_canceled(
-    "a"
-  )
-  expect places([promise("a", "darby")], played([])) fails :unknown(:category, "darby")
-
-  swept = Delivery { ..played(["game5"]), series_ended_after: Map.of_pairs([("playoff", 4)]) }
-  expect places([playoff_game(5)], swept) fails :played_after_series_ended("game5")
-  expect places([promise("game5", "final")], swept) fails :unknown(:series, "playoff")
-}
-
-test "a match that's canceled twice is refused" {
-  schedule = [promise("a", "derby"), promise("b", "derby")]
-  mistyped = Delivery { as_of: may_day("09:00"), played: [], canceled: ["a", "a"] }
-  expect places(schedule, mistyped) fails :repeated(:event, "a")
-}

@@ -100,15 +100,16 @@ pub spec fn Fate.follows_records(
   self is :lost | :replaced(_)
 }
 
-// Returns a place for each promise, in order, before any replacement is credited.
+// Returns a place for each promise, in order, before any replacement is credited. Fails at the
+// first promise whose fate the records don't give.
 pub fn find_places(
   contract: Contract,
   local: zone.Zone,
   schedule: [Promise],
   delivery: Delivery,
 ) -> List<Place> {
-  claim if succeeds { have_distinct_ids(schedule, delivery.replacements) }
-  claim if succeeds { delivery.offers_matches_as_recorded(schedule) }
+  proved require have_consistent_names(schedule, delivery)
+
   claim if succeeds {
     result.size == schedule.size and every at, place in result {
       place.id == schedule[at].id
@@ -135,9 +136,6 @@ pub fn find_places(
   claim if succeeds and delivery.is_as_promised(schedule) {
     every place in result { place.is_intact() }
   }
-
-  check_names(schedule, delivery)
-  promised_matches.check_category_and_played_entry(schedule, delivery)
 
   reached = games_reached(schedule, delivery)
   var places = List<Place>()
