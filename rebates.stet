@@ -4,20 +4,172 @@
 pub module
 
 import ./src/accounts
-import ./src/amounts { percent_in_cents, percent_of }
+import ./src/amounts { percent_of }
 import ./src/contracts
+import ./src/guarantees {
+  credits_as_agreed, filling_keeps_guarantees, final_account_is_right, follows_records,
+}
 import ./src/limits
-import ./src/losses { Loss }
+import ./src/losses { Loss, prices_shortfalls }
 import ./src/notices
 import ./src/payments
 import ./src/placing
 import ./src/placing/budgets
 import ./src/problems
 import ./src/refusals { Checked }
-import ./src/replacements
+import ./src/replacements { uses_each_once }
 import ./src/seasons
 import ./src/slots
 import ./src/termination
+
+// Values a season. The claims say what's proved of every statement, by subject, and
+// src/guarantees.stet spells out the longer ones.
+//
+// `effort` limits the search for the replacements' places. A larger one may settle more seasons.
+pub fn revalue(
+  contract: Contract,
+  schedule: [Promise],
+  delivery: Delivery,
+  effort: Size = budgets.default_effort,
+) -> Statement fails Problem {
+  // The records: they agree with each other, and no kickoff or rebate received is far out of range.
+  claim if succeeds {
+    seasons.have_distinct_ids(schedule, delivery.replacements)
+      and delivery.offers_matches_as_recorded(schedule)
+      and delivery.offers_awaited_as_promised(schedule, result.places)
+      and limits.are_kept(contract, contract.load_zone(), schedule, delivery)
+  }
+
+  // The places: each is as the records say, and one delivered match fills at most one.
+  claim if succeeds {
+    result.places.size == schedule.size
+      and uses_each_once(result.places)
+      and follows_records(result.places, contract, contract.load_zone(), schedule, delivery)
+      and guarantees.nothing_to_come_was_staged(result.places, delivery)
+      and credits_as_agreed(result.places, contract, contract.load_zone(), schedule, delivery)
+  }
+
+  // Conditional games: they earn nothing unless they were needed.
+  claim if succeeds {
+    guarantees.unneeded_games_lose_nothing(result, schedule, delivery)
+      and guarantees.undecided_games_are_as_promised(result, schedule, delivery)
+  }
+
+  // The loss and the rebate: the fee's share of what wasn't delivered, and then the tolerance.
+  claim if succeeds {
+    prices_shortfalls(contract.fee, result.places, result.loss, result.losses)
+      and guarantees.empty_season_loses_whole_fee(result, contract)
+      and result.rebate <= result.loss <= contract.fee
+      and result.losses.sum(part => part.units) == result.loss.units
+      and result.rebate.units == losses.agreed_rebate(contract, result.loss.units)
+  }
+
+  // Payment: the rebate reaches the service once, which never pays back more than the fee.
+  claim if succeeds {
+    result.settlement.received == delivery.rebate_received
+      and guarantees.pays_rebate_until_ended(result, contract, contract.load_zone(), delivery)
+      and result.settlement.clawback <= contract.fee
+      and guarantees.leaves_only_balance_once_ended(result)
+  }
+
+  // The right to terminate: it arises on the contract's grounds, and no others.
+  claim if succeeds {
+    result.termination.follows(contract, result.places, result.loss)
+      and guarantees.only_series_lower_minimums(result, contract, delivery)
+      and guarantees.kept_promises_cost_nothing(result, schedule, delivery)
+  }
+
+  // A search that's cut short: it decides no yes or no, and can't inflate a rebate by much.
+  claim if succeeds {
+    guarantees.least_loss_has_same_outcome(result, contract)
+      and guarantees.rebated_loss_is_near_least(result)
+  }
+
+  // A notice: it stands or falls with the right to terminate, and so does the final account.
+  claim if succeeds {
+    (result.notice is none) == (delivery.notice_served is none)
+      and guarantees.notice_follows_verdict(result, contract, contract.load_zone(), delivery)
+      and guarantees.ends_only_with_ground_and_time_to_cure(result, delivery)
+      and guarantees.has_account_if_notice_has_ground(result)
+      and final_account_is_right(result, contract, contract.load_zone(), schedule, delivery)
+  }
+
+  // The valuation itself. First check the input, and fill what places can be filled.
+  Checked { local, notice_end, places: found, offers } =
+    refusals.check_input(contract, schedule, delivery)
+  var places = found
+  spec unfilled = places
+  chosen = placing.choose(contract, places, offers, effort)
+  unused_replacements = replacements.fill(edit places, contract, offers, chosen.places)
+
+  // These two steps are only for the proofs.
+  proof filling_keeps_guarantees(unfilled, places, offers, contract, local, schedule, delivery)
+  prove if delivery.series_ended_after.is_empty() {
+    every minimum in contract.minimums {
+      minimum.count <= termination.owed_count(contract, minimum, places)
+    }
+  } by {
+    termination.minimums_stay_owed(contract, unfilled, places)
+  }
+
+  // Price what's still lost.
+  Loss { total: loss, parts, least: least_loss } =
+    losses.price(contract.fee, places, chosen.headroom)
+  refusals.check_loss_is_settled(contract, loss, least_loss)
+  rebate = losses.after_tolerance(loss, contract.fee, contract.tolerance)
+
+  // Say whether the contract may end, and what's to be paid.
+  verdict = termination.judge(contract, places, loss)
+  notice = notice_end.map(end => notices.judge(end, delivery.as_of, verdict.may_terminate))
+  final_account = if verdict.may_terminate and notice_end is some(end) {
+    accounts.draw_up(contract, local, schedule, delivery, end.moment)
+  } else {
+    none
+  }
+
+  settlement = if notice?.standing == :ended {
+    Settlement { received: delivery.rebate_received, installments: [], refund: 0, clawback: 0 }
+  } else {
+    today = local.to_local(delivery.as_of).date
+    payments.settle(rebate, delivery.rebate_received, contract.installments, today)
+  }
+
+  Statement {
+    places,
+    losses: parts,
+    unused_replacements,
+    is_placing_optimal: chosen.headroom == 0,
+    fee: contract.fee,
+    loss,
+    least_loss,
+    tolerance: percent_of(contract.fee, contract.tolerance.percent()),
+    rebate,
+    settlement,
+    termination: verdict,
+    notice,
+    final_account,
+  }
+}
+
+pub data Statement {
+  places: List<Place>,   // one for each promise, in the schedule's order
+  losses: List<Amount>,  // each place's part of `loss`
+  unused_replacements: List<Text>,
+  is_placing_optimal: Bool,  // If not, the replacements might earn more in other places.
+  fee: Money,
+  loss: Money,
+  least_loss: Money,  // No other placing that meets the minimums loses less.
+  tolerance: Money,
+  rebate: Money,           // for the whole season so far
+  settlement: Settlement,  // This has nothing to pay or refund once the contract has ended.
+  termination: Verdict,
+  notice: Notice?,
+  final_account: FinalAccount?,  // if there's a notice and a right to terminate
+}
+
+pub spec fn Statement.has_ended(self) -> Bool {
+  @notice is some(served) and served.standing is :ended
+}
 
 // Other projects can import only this module, so it names every type that they need.
 pub type Amount = amounts.Amount
@@ -65,244 +217,3 @@ pub type FinalAccount = accounts.FinalAccount
 // A refusal.
 pub type Problem = problems.Problem
 pub type Kind = problems.Kind
-
-pub data Statement {
-  places: List<Place>,   // one for each promise, in the schedule's order
-  losses: List<Amount>,  // each place's part of `loss`
-  unused_replacements: List<Text>,
-  is_placing_optimal: Bool,  // If not, the replacements might earn more in other places.
-  fee: Money,
-  loss: Money,
-  least_loss: Money,  // No other placing that meets the minimums loses less.
-  tolerance: Money,
-  rebate: Money,           // for the whole season so far
-  settlement: Settlement,  // This has nothing to pay or refund once the contract has ended.
-  termination: Verdict,
-  notice: Notice?,
-  final_account: FinalAccount?,  // if there's a notice and a right to terminate
-}
-
-pub spec fn Statement.has_ended(self) -> Bool {
-  @notice is some(served) and served.standing is :ended
-}
-
-// `effort` limits the search for the replacements' places. A larger one may settle more seasons.
-pub fn revalue(
-  contract: Contract,
-  schedule: [Promise],
-  delivery: Delivery,
-  effort: Size = budgets.default_effort,
-) -> Statement fails Problem {
-  // One delivered match fills at most one place.
-  claim if succeeds { seasons.have_distinct_ids(schedule, delivery.replacements) }
-  claim if succeeds {
-    result.places.size == schedule.size and replacements.uses_each_once(result.places)
-  }
-
-  // A promised match that's offered as a replacement is the same match in all of its records.
-  claim if succeeds { delivery.offers_matches_as_recorded(schedule) }
-  claim if succeeds { delivery.offers_awaited_as_promised(schedule, result.places) }
-
-  // So a match that reads "still to come" hasn't already been staged as a replacement.
-  claim if succeeds {
-    every place in result.places {
-      every event in delivery.replacements {
-        if place.fate is :to_come and event.id == place.id { event.kickoff > delivery.as_of }
-      }
-    }
-  }
-
-  // A kickoff that's years out, or a rebate received beyond the fee, never reaches a statement.
-  claim if succeeds {
-    limits.are_kept(contract, contract.load_zone(), schedule, delivery)
-  }
-
-  // Each place has the fate that the records give it, and the worth that the contract does.
-  claim if succeeds {
-    every at, place in result.places {
-      place.follows_records(contract, contract.load_zone(), schedule[at], schedule, delivery)
-    }
-  }
-
-  // A replacement is credited only where it was agreed, and at its own worth.
-  claim if succeeds {
-    every at, place in result.places {
-      if place.fate is :replaced(substitute) {
-        any event in delivery.replacements {
-          event.id == substitute.id
-            and replacements.is_agreed(event, schedule[at], contract)
-            and event.is_valued_as(substitute.airing, contract, contract.load_zone())
-        }
-      }
-    }
-  }
-
-  // A game that its series didn't need earns nothing.
-  claim if succeeds {
-    every at, promise in schedule {
-      if promise.is_beyond_series_end(delivery) { result.losses[at] == 0 }
-    }
-  }
-
-  // Nor does one that may not be needed, which counts as promised. Once it's due, there's no
-  // statement until the records say whether it's owed.
-  claim if succeeds {
-    every at, place in result.places {
-      if schedule[at].is_undecided(schedule, delivery) {
-        result.losses[at] == 0
-          and place.fate is not :replaced(_)
-          and place.shown() == place.promised
-          and delivery.as_of < schedule[at].latest_kickoff(delivery)
-      }
-    }
-  }
-
-  // A league that keeps its promises loses neither money nor the contract, whatever it has
-  // announced for the games that may not be needed.
-  claim if succeeds and delivery.is_as_promised(schedule) {
-    result.loss == 0 and not result.termination.may_terminate
-  }
-
-  // The loss is the fee's share of the worth that wasn't delivered, and each place has its part.
-  claim if succeeds {
-    losses.prices_shortfalls(contract.fee, result.places, result.loss, result.losses)
-  }
-
-  // A season of which nothing was delivered, replaced or excused loses the whole fee.
-  claim if succeeds and every place in result.places { place.fate is :lost } {
-    result.loss == contract.fee
-  }
-
-  claim if succeeds { result.rebate <= result.loss <= contract.fee }
-  claim if succeeds { result.losses.sum(part => part.units) == result.loss.units }
-  claim if succeeds {
-    result.rebate.units == losses.agreed_rebate(contract, result.loss.units)
-  }
-
-  claim if succeeds { result.settlement.received == delivery.rebate_received }
-  claim if succeeds and not result.has_ended() {
-    result.settlement.pays_exactly(result.rebate)
-      and result.settlement.spreads(
-        result.rebate,
-        contract.installments,
-        contract.load_zone().to_local(delivery.as_of).date,
-      )
-  }
-
-  // The service never has more to pay back than the whole fee.
-  claim if succeeds { result.settlement.clawback <= contract.fee }
-
-  // Once the contract has ended, the balance is the only thing to pay.
-  claim if succeeds and result.has_ended() {
-    result.final_account is not none
-      and result.settlement.installments.is_empty()
-      and result.settlement.refund == 0
-      and result.settlement.clawback == 0
-  }
-
-  claim if succeeds {
-    result.termination.follows(contract, result.places, result.loss)
-  }
-
-  // Only a series that ended early lets the league off any part of a minimum.
-  claim if succeeds and delivery.series_ended_after.is_empty() {
-    every at, tally in result.termination.minimums { tally.required == contract.minimums[at].count }
-  }
-
-  // A search that's cut short decides neither the right to terminate nor whether a rebate is due.
-  claim if succeeds {
-    result.least_loss <= result.loss
-      and result.termination.follows(contract, result.places, result.least_loss)
-      and (result.rebate > 0) == (losses.agreed_rebate(contract, result.least_loss.units) > 0)
-      and if result.is_placing_optimal { result.least_loss == result.loss }
-  }
-
-  // Nor does it give a rebate on a loss that's more than a tenth above the least that it could be.
-  claim if succeeds and result.rebate > 0 { 10 * result.loss.units <= 11 * result.least_loss.units }
-
-  // A notice stands as the right to terminate does, before its end and at it.
-  claim if succeeds { (result.notice is none) == (delivery.notice_served is none) }
-  claim if succeeds and result.notice is some(served) {
-    served.end.follows(contract, contract.load_zone(), delivery)
-      and (served.standing is :unless_cured | :ended) == result.termination.may_terminate
-      and (served.standing is :unless_cured | :no_ground) == (delivery.as_of < served.end.moment)
-  }
-
-  // So a league never loses the contract without a notice, a ground and all of its time to cure.
-  claim if succeeds and result.has_ended() {
-    result.termination.may_terminate and result.notice?.end.moment == delivery.as_of
-  }
-
-  claim if succeeds {
-    (result.final_account is not none)
-      == (result.notice is not none and result.termination.may_terminate)
-  }
-
-  claim if succeeds and result.final_account is some(account) and result.notice is some(served) {
-    accounts.are_placed_by(
-      account.places,
-      contract,
-      contract.load_zone(),
-      schedule,
-      delivery,
-      served.end.moment,
-    )
-      and account.prices_places(contract, schedule, delivery, served.end.moment)
-      and account.bills_what_is_kept(contract, schedule, delivery, served.end.moment)
-      and account.adds_up(
-        contract,
-        delivery.rebate_received,
-        contract.load_zone().to_local(delivery.as_of).date,
-      )
-  }
-
-  Checked { local, notice_end, places: found, offers } =
-    refusals.check_input(contract, schedule, delivery)
-  var places = found
-  spec unfilled = places
-  chosen = placing.choose(contract, places, offers, effort)
-  unused_replacements = replacements.fill(edit places, contract, offers, chosen.places)
-  prove if delivery.series_ended_after.is_empty() {
-    every minimum in contract.minimums {
-      minimum.count <= termination.owed_count(contract, minimum, places)
-    }
-  } by {
-    termination.minimums_stay_owed(contract, unfilled, places)
-  }
-
-  Loss { total: loss, parts, least: least_loss } =
-    losses.price(contract.fee, places, chosen.headroom)
-  refusals.check_loss_is_settled(contract, loss, least_loss)
-
-  rebate = losses.after_tolerance(loss, contract.fee, contract.tolerance)
-  today = local.to_local(delivery.as_of).date
-  verdict = termination.judge(contract, places, loss)
-  notice = notice_end.map(end => notices.judge(end, delivery.as_of, verdict.may_terminate))
-  final_account = if verdict.may_terminate and notice_end is some(end) {
-    accounts.draw_up(contract, local, schedule, delivery, end.moment)
-  } else {
-    none
-  }
-
-  settlement = if notice?.standing == :ended {
-    Settlement { received: delivery.rebate_received, installments: [], refund: 0, clawback: 0 }
-  } else {
-    payments.settle(rebate, delivery.rebate_received, contract.installments, today)
-  }
-
-  Statement {
-    places,
-    losses: parts,
-    unused_replacements,
-    is_placing_optimal: chosen.headroom == 0,
-    fee: contract.fee,
-    loss,
-    least_loss,
-    tolerance: percent_of(contract.fee, contract.tolerance.percent()),
-    rebate,
-    settlement,
-    termination: verdict,
-    notice,
-    final_account,
-  }
-}
