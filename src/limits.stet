@@ -44,7 +44,6 @@ pub fn check(contract: Contract, local: zone.Zone, schedule: [Promise], delivery
   require not schedule.is_empty()
 
   claim succeeds == are_kept(contract, local, schedule, delivery)
-  claim if succeeds { delivery.rebate_received <= contract.fee }
 
   if delivery.rebate_received > contract.fee { fail Problem.received_more_than_fee }
 

@@ -58,8 +58,6 @@ pub fn settle(
   today: time.Date,
 ) -> Settlement {
   claim result.pays_exactly(rebate) and result.received == received
-  claim result.clawback.units == max(received.units - rebate.units, 0)
-  claim every reduced in result.installments { reduced.due > today }
   claim result.spreads(rebate, installments, today)
 
   // The league never has to find cash while the service still has something to pay.

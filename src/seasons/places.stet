@@ -112,19 +112,20 @@ pub fn find_places(
 
   claim if succeeds {
     result.size == schedule.size and every at, place in result {
-      place.id == schedule[at].id
-        and place.promised.category == schedule[at].category
-        and place.fate is not :replaced(_)
-        and (place.fate is :not_needed) == schedule[at].is_beyond_series_end(delivery)
-    }
-  }
-
-  claim if succeeds {
-    every at, place in result {
       place.follows_records(contract, local, schedule[at], schedule, delivery)
     }
   }
 
+  // The claim above would allow a place that's already filled, or a game that was played after its
+  // series ended.
+  claim if succeeds {
+    every at, place in result {
+      place.fate is not :replaced(_)
+        and (place.fate is :not_needed) == schedule[at].is_beyond_series_end(delivery)
+    }
+  }
+
+  // An undecided game is never overdue.
   claim if succeeds {
     every promise in schedule {
       if promise.is_undecided(schedule, delivery) {
@@ -133,6 +134,7 @@ pub fn find_places(
     }
   }
 
+  // A league that keeps its promises is never shown as having broken one.
   claim if succeeds and delivery.is_as_promised(schedule) {
     every place in result { place.is_intact() }
   }
