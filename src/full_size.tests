@@ -4,12 +4,9 @@ import random
 import ./contracts { Category, Contract, Minimum, Number }
 import ./payments { Installment }
 import ./placing/budgets { default_effort }
-import ../rebates { Statement, revalue }
-import ./samples { may_day, offer, played, promise }
+import ./samples { Season, may_day, offer, played, promise }
 import ./seasons { Delivery, Played, Promise, Replacement }
 import ./slots { Slot }
-
-data Season { contract: Contract, schedule: List<Promise>, delivery: Delivery }
 
 fn random_kickoff(edit rng: random.Rng) -> Moment {
   may_day(["20:00", "20:00", "15:00", "15:00", "03:00"][rng.below(5)])
@@ -68,28 +65,20 @@ fn Season.renamed(self, seed: u64) -> Season {
   renamed
 }
 
-// Returns none if the search can't settle the season with this effort.
-fn Season.statement(self, effort: Size) -> Statement? {
-  revalue(@contract, @schedule, @delivery, effort) catch :loss_too_close_to_call
-      | :replacements_too_entangled {
-    none
-  }
-}
-
 // These three namings once gave losses of 10.4, 9.5 and 11.5 million, and so both verdicts.
 test "the replacements' ids don't decide the right to terminate" {
   var season = shortened_season(302, 45)
   season.contract.terminate_above_percent = 1
   named = each(season, season.renamed(1), season.renamed(2))
-  expect named.statement(default_effort)?.termination.may_terminate == false
-  expect named.statement(0) is none
+  expect named.statement_unless_in_doubt(default_effort)?.termination.may_terminate == false
+  expect named.statement_unless_in_doubt(0) is none
 }
 
 // One of these namings once gave a rebate of 157,331.66.
 test "the replacements' ids don't decide whether a rebate is due" {
   var season = shortened_season(684, 30)
   season.contract.tolerance = :threshold(0.01)
-  expect each(season, season.renamed(1)).statement(default_effort)?.rebate == 0
+  expect each(season, season.renamed(1)).statement_unless_in_doubt(default_effort)?.rebate == 0
 }
 
 // The losses are from a separate solver, which took each season as an integer program.
@@ -97,19 +86,20 @@ test "seasons that are hard to search get their exact loss" {
   (seed, cents) =
     each((302, 947_119_179), (84, 1_604_071_875), (381, 352_681_852), (498, 59_781_796))
   season = shortened_season(u64(seed), 45)
-  finished = season.statement(default_effort) else panic("refused")
+  finished = season.statement_unless_in_doubt(default_effort) else panic("refused")
   expect finished.is_placing_optimal and finished.loss.units == cents
 
   for effort in [0, 100_000, 1_000_000] {
-    hurried = season.statement(effort) else panic("refused")
+    hurried = season.statement_unless_in_doubt(effort) else panic("refused")
     expect hurried.least_loss.units <= cents <= hurried.loss.units
   }
 }
 
 test "no naming or effort finds a loss below what another ruled out" (seed: u64) {
   season = shortened_season(seed, 30)
-  statements =
-    [0, 30_000, 300_000].filter_map(effort => season.renamed(u64(effort)).statement(effort))
+  statements = [0, 30_000, 300_000].filter_map(
+    effort => season.renamed(u64(effort)).statement_unless_in_doubt(effort)
+  )
   for one in statements {
     expect statements.all(other => other.loss >= one.least_loss)
     expect statements.all(other => other.termination.may_terminate == one.termination.may_terminate)
@@ -119,7 +109,8 @@ test "no naming or effort finds a loss below what another ruled out" (seed: u64)
 test "replacements that the service turned down don't change the rebate" {
   var season = shortened_season(84, 45)
   season.delivery.replacements += List.filled_by(1_000, n => offer("no{n}", "regular", :no))
-  expect season.statement(5_000_000)?.loss == shortened_season(84, 45).statement(5_000_000)?.loss
+  expect season.statement_unless_in_doubt(5_000_000)?.loss
+    == shortened_season(84, 45).statement_unless_in_doubt(5_000_000)?.loss
 }
 
 // Twenty clubs meet in 380 matches, and each pairing is a category with a weight of its own. The
@@ -170,7 +161,7 @@ fn Season.with_long_acceptances(self) -> Season {
 // This runs out of time if the search reads the lists whenever it weighs a pair.
 test "naming every match that a replacement is accepted for doesn't slow the search" {
   season = club_season(8).with_long_acceptances()
-  expect season.statement(50_000_000)?.termination.may_terminate == false
+  expect season.statement_unless_in_doubt(50_000_000)?.termination.may_terminate == false
 }
 
 type NameList = categories | equals | slots
@@ -205,17 +196,20 @@ fn Season.with_long(self, list: NameList) -> Season {
 // With the acceptances, these are all the lists that say what a replacement does in a place.
 test "no list of names in the contract slows the search" {
   season = club_season(8)
-  long = season.with_long(each(NameList.all)).statement(50_000_000) else panic("refused")
-  expect long.loss == season.statement(50_000_000)?.loss
+  long =
+    season.with_long(each(NameList.all)).statement_unless_in_doubt(50_000_000) else panic("refused")
+  expect long.loss == season.statement_unless_in_doubt(50_000_000)?.loss
 }
 
 // One placing that meets every minimum loses 21,005,038.68, so no more than that should be charged.
 test "a minimum for each club doesn't inflate the loss" {
-  expect club_season(8).statement(50_000_000)?.loss is some(loss) and loss <= 21_005_038.68
+  expect club_season(8).statement_unless_in_doubt(50_000_000)?.loss is some(loss)
+    and loss <= 21_005_038.68
 }
 
 // The search can't finish on most of those whose minimums can be met.
 test "with a minimum for each club, the loss is within a tenth of the least that it could be" {
-  statement = club_season(u64(each(0..24))).statement(50_000_000) else panic("refused")
+  statement =
+    club_season(u64(each(0..24))).statement_unless_in_doubt(50_000_000) else panic("refused")
   expect 10 * statement.loss.units <= 11 * statement.least_loss.units
 }

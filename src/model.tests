@@ -7,8 +7,9 @@ import ./contracts { Contract }
 import ./payments { Settlement }
 import ./placing/budgets { default_effort }
 import ./problems { Problem }
-import ../rebates { Statement, revalue }
-import ./seasons { Delivery, Place, Promise }
+import ../rebates { Statement }
+import ./samples { Season }
+import ./seasons { Place }
 import ./termination { Verdict }
 import ./worlds {
   Band, Condition, Extra, Fixture, Game, Guarantee, Served, World, minutes_per_day, some_of,
@@ -272,7 +273,7 @@ test "every figure of a statement matches the model's" (seed: u64) {
   var rng = random.new(seed)
   for _ in 0..20 {
     world = random_world(edit rng)
-    statement = revalue(world.contract(), world.schedule(), world.delivery())
+    statement = world.season().statement()
     expect world.expect_figures(statement) == world.best_possible()
     expect statement.is_placing_optimal and statement.least_loss == statement.loss
   }
@@ -285,13 +286,9 @@ test "at every stage of a series, the statement or the refusal is the model's" (
   for now in kickoffs + kickoffs.map(start => start - 1) {
     world.now = now
     if world.overdue() is some(id) {
-      expect revalue(
-        world.contract(),
-        world.schedule(),
-        world.delivery(),
-      ) fails :series_result_missing(id)
+      expect world.season().statement() fails :series_result_missing(id)
     } else {
-      statement = revalue(world.contract(), world.schedule(), world.delivery())
+      statement = world.season().statement()
       expect world.expect_figures(statement) == world.best_possible()
     }
   }
@@ -299,10 +296,10 @@ test "at every stage of a series, the statement or the refusal is the model's" (
 
 test "the order of the matches and replacements changes nothing" (seed: u64) {
   var rng = random.new(seed), world = random_world(edit rng)
-  first = revalue(world.contract(), world.schedule(), world.delivery())
+  first = world.season().statement()
   rng.shuffle(edit world.fixtures)
   rng.shuffle(edit world.extras)
-  second = revalue(world.contract(), world.schedule(), world.delivery())
+  second = world.season().statement()
   expect first.places == second.places.sorted_by(place => place.id)
   expect first.settlement == second.settlement and first.termination == second.termination
 }
@@ -318,24 +315,15 @@ test "a slot that's worth at least as much never takes a match out of a minimum'
 
     // Other worths could move a replacement to another place, and so change a tally.
     world.extras = []
-    before = revalue(world.contract(), world.schedule(), world.delivery()).termination
+    before = world.season().statement().termination
 
     best = world.bands.map(band => band.percent).max() else panic("no bands")
     percent = max([best, 10_000][rng.below(2)], 1)  // At 0, the schedule could be worthless.
     band = Band { ..worlds.random_band(edit rng), percent }
-    var contract = world.contract()
-    contract.slots.insert(rng.below(contract.slots.size), band.slot("new"))
-    after = revalue(contract, world.schedule(), world.delivery()).termination
+    var season = world.season()
+    season.contract.slots.insert(rng.below(season.contract.slots.size), band.slot("new"))
+    after = season.statement().termination
     for at, tally in before.minimums { expect after.minimums[at].counted >= tally.counted }
-  }
-}
-
-// Returns none if the search can't settle the season with this effort.
-fn World.statement(self, effort: Size) -> Statement? {
-  revalue(@contract(), @schedule(), @delivery(), effort) catch :loss_too_close_to_call
-      | :loss_far_above_floor(_, _)
-      | :replacements_too_entangled {
-    none
   }
 }
 
@@ -349,7 +337,7 @@ fn contested_world(edit rng: random.Rng) -> World {
     var world = worlds.canceled_season(edit rng)
     if world.whole_worth() == 0 { continue }
 
-    unbound_loss = world.statement(0)?.loss
+    unbound_loss = world.season().statement_if_settled(0)?.loss
     var lineup = world.lineup_before_extras()
     for at in 0..lineup.size {
       if world.may_place(world.extras[at], at, lineup) { lineup[at] = world.extras[at].game }
@@ -364,7 +352,7 @@ fn contested_world(edit rng: random.Rng) -> World {
       })
     }
 
-    hurried = world.statement(0) else return world
+    hurried = world.season().statement_if_settled(0) else return world
     if hurried.loss != unbound_loss or hurried.termination.minimums.any(one => one.is_missed()) {
       return world
     }
@@ -374,7 +362,7 @@ fn contested_world(edit rng: random.Rng) -> World {
 test "minimums that compete with the credit get the model's placing" (seed: u64) {
   var rng = random.new(seed)
   world = contested_world(edit rng)
-  statement = revalue(world.contract(), world.schedule(), world.delivery())
+  statement = world.season().statement()
   expect statement.is_placing_optimal and world.expect_figures(statement) == world.best_possible()
 }
 
@@ -382,7 +370,7 @@ test "minimums that compete with the credit get the model's placing" (seed: u64)
 fn hard_world(edit rng: random.Rng) -> World {
   loop {
     world = contested_world(edit rng)
-    if world.statement(0)?.is_placing_optimal != true { return world }
+    if world.season().statement_if_settled(0)?.is_placing_optimal != true { return world }
   }
 }
 
@@ -405,14 +393,14 @@ test "a search that's cut short gives the model's verdict, and a range around it
     World { ..world, tolerance: near },
   ] {
     for effort in [0, 300, 600, 1_200, 5_000] {
-      statement = lines.statement(effort) else continue
+      statement = lines.season().statement_if_settled(effort) else continue
       expect lines.expect_figures(statement).0 == is_broken
       expect statement.least_loss.units <= loss <= statement.loss.units
       expect statement.termination.may_terminate == (is_broken or lines.is_over_limit(loss))
       expect (statement.rebate > 0) == (lines.rebate(loss) > 0)
     }
 
-    expect lines.statement(default_effort)?.loss.units == loss
+    expect lines.season().statement_if_settled(default_effort)?.loss.units == loss
   }
 }
 
@@ -420,25 +408,21 @@ test "a rebate is refused if the loss is over a tenth above its floor, and only 
   var rng = random.new(seed)
   world = World { ..hard_world(edit rng), tolerance: 0, limit: none }
   for effort in [0, 300, 1_200] {
-    Statement { loss, least_loss, .. } = world.tolerant().statement(effort) else continue
+    Statement { loss, least_loss, .. } =
+      world.tolerant().season().statement_if_settled(effort) else continue
     if least_loss == 0 { continue }  // It isn't known whether a rebate is due.
 
     if loss.units - least_loss.units > least_loss.units / 10 {
-      expect revalue(
-        world.contract(),
-        world.schedule(),
-        world.delivery(),
-        effort,
-      ) fails :loss_far_above_floor(loss, least_loss)
+      expect world.season().statement(effort) fails :loss_far_above_floor(loss, least_loss)
     } else {
-      expect world.statement(effort)?.rebate == loss
+      expect world.season().statement_if_settled(effort)?.rebate == loss
     }
   }
 }
 
 // The same season, with every list in another order. The slots and the installments stay as they
 // are, since their order has a meaning.
-fn World.shuffled(self, edit rng: random.Rng) -> (Contract, List<Promise>, Delivery) {
+fn World.shuffled(self, edit rng: random.Rng) -> Season {
   var world = copy self
   rng.shuffle(edit world.fixtures)
   rng.shuffle(edit world.extras)
@@ -450,33 +434,25 @@ fn World.shuffled(self, edit rng: random.Rng) -> (Contract, List<Promise>, Deliv
     rng.shuffle(edit guarantee.bands)
   }
 
-  var contract = world.contract(), categories = contract.categories.entry_list()
-  rng.shuffle(edit contract.minimums)
+  var season = world.season(), categories = season.contract.categories.entry_list()
+  rng.shuffle(edit season.contract.minimums)
   rng.shuffle(edit categories)
-  contract.categories = Map.of(categories, entry => (entry.key, entry.value))
-  (contract, world.schedule(), world.delivery())
+  season.contract.categories = Map.of(categories, entry => (entry.key, entry.value))
+  season
 }
 
 // What a statement decides, in an order that owes nothing to the input's.
 data Outcome { places: List<Place>, least_loss: Money, settlement: Settlement, verdict: Verdict }
 
-// Returns none if the search can't settle the season with this effort.
-fn outcome(contract: Contract, schedule: [Promise], delivery: Delivery, effort: Size) -> Outcome? {
-  statement = revalue(contract, schedule, delivery, effort) catch problem {
-    match problem {
-      :loss_too_close_to_call | :replacements_too_entangled => return none
-
-      // With no rebate due, there's still a placing to compare.
-      :loss_far_above_floor(_, _) => return outcome(
-        Contract { ..contract, tolerance: :threshold(100) },
-        schedule,
-        delivery,
-        effort,
-      )
-      else => fail problem
-    }
+// Returns none if the search leaves a yes or a no open. If the loss is far above its floor, this
+// values the season again with no rebate due, so that there's still a placing to compare.
+fn outcome(season: Season, effort: Size) -> Outcome? {
+  found = season.statement_unless_in_doubt(effort) catch :loss_far_above_floor(_, _) {
+    tolerant = Contract { ..season.contract, tolerance: :threshold(100) }
+    Season { ..season, contract: tolerant }.statement_unless_in_doubt(effort)
   }
 
+  statement = try found
   var verdict = statement.termination
   verdict.minimums.sort_by(tally => tally.name)
   Outcome {
@@ -490,10 +466,9 @@ fn outcome(contract: Contract, schedule: [Promise], delivery: Delivery, effort: 
 test "the order of the input changes nothing, however early the search stops" (seed: u64) {
   var rng = random.new(seed)
   world = contested_world(edit rng)
-  (contract, schedule, delivery) = world.shuffled(edit rng)
+  shuffled = world.shuffled(edit rng)
   for effort in [0, 300, 1_200, default_effort] {
-    expect outcome(contract, schedule, delivery, effort)
-      == outcome(world.contract(), world.schedule(), world.delivery(), effort)
+    expect outcome(shuffled, effort) == outcome(world.season(), effort)
   }
 }
 
@@ -518,8 +493,7 @@ test "a replacement that can fill no place changes nothing, however early the se
     var padded = copy world
     for n in 0..8 { padded.extras.push(world.idle_extra(edit rng, "x{n}-idle")) }
     for effort in [0, 300, 1_200, default_effort] {
-      expect outcome(padded.contract(), padded.schedule(), padded.delivery(), effort)
-        == outcome(world.contract(), world.schedule(), world.delivery(), effort)
+      expect outcome(padded.season(), effort) == outcome(world.season(), effort)
     }
   }
 }
@@ -559,22 +533,21 @@ fn World.last_minute_of(self, day: Int) -> Int {
 
 // Checks what a notice changes, against the statement of the same season without it.
 fn World.expect_notice(self, served: Served) {
-  noticed = World { ..self, notice: served }
-  (contract, schedule, delivery) = (noticed.contract(), noticed.schedule(), noticed.delivery())
+  noticed = World { ..self, notice: served }.season()
   end_day = served.day + served.cure_days
   if served.day > @day_of(@now) {
-    expect revalue(contract, schedule, delivery) fails :notice_after_valuation
+    expect noticed.statement() fails :notice_after_valuation
   } else if @day_of(@now) > end_day {
-    expect revalue(contract, schedule, delivery) fails :valued_after_end(_)
+    expect noticed.statement() fails :valued_after_end(_)
   } else if @overdue() is some(id) {
-    expect revalue(contract, schedule, delivery) fails :series_result_missing(id)
+    expect noticed.statement() fails :series_result_missing(id)
   } else {
-    var expected = revalue(@contract(), @schedule(), @delivery())
-    statement = revalue(contract, schedule, delivery)
+    var expected = @season().statement()
+    statement = noticed.statement()
     notice = statement.notice else panic("no notice")
     is_at_end = @now == @last_minute_of(end_day) and @seconds_past_now == 59
     expect notice.end.day == worlds.on_day(end_day)
-    expect (notice.end.moment == delivery.as_of) == is_at_end
+    expect (notice.end.moment == noticed.delivery.as_of) == is_at_end
 
     if expected.termination.may_terminate {
       expect notice.standing == if is_at_end { :ended } else { :unless_cured }
@@ -657,7 +630,7 @@ fn World.offer_problems(self) -> List<Problem> {
 
 // Returns none if the season gets a statement.
 fn World.refusal(self) -> Problem? {
-  _ = revalue(@contract(), @schedule(), @delivery()) catch problem { return problem }
+  _ = @season().statement() catch problem { return problem }
   none
 }
 
@@ -678,7 +651,7 @@ test "with promised matches as replacements, the statement or the refusal is the
     }
 
     expect world.offer_problems().is_empty()
-    statement = revalue(world.contract(), world.schedule(), world.delivery())
+    statement = world.season().statement()
     expect world.expect_figures(statement) == world.best_possible()
     world.expect_notice(world.served_today(edit rng))
   }
@@ -694,8 +667,8 @@ test "a match earns just what it would under a made-up id, or the season is refu
 
     var made_up = copy world
     for edit extra in made_up.extras { extra.id += " again" }
-    own = revalue(world.contract(), world.schedule(), world.delivery())
-    other = revalue(made_up.contract(), made_up.schedule(), made_up.delivery())
+    own = world.season().statement()
+    other = made_up.season().statement()
     expect own.losses == other.losses and own.settlement == other.settlement
     expect own.termination == other.termination
     expect own.final_account?.balance == other.final_account?.balance

@@ -2,6 +2,8 @@
 import time
 import ./contracts { Category, Contract, Count, Minimum }
 import ./payments { Installment }
+import ./placing/budgets { default_effort }
+import ../rebates { Statement, revalue }
 import ./seasons { Acceptance, Delivery, Played, Promise, Replacement, SeriesGame }
 import ./slots { Slot }
 
@@ -66,4 +68,22 @@ pub fn in_prime_time(count: Count, category: Str) -> Minimum {
 
 pub fn offer(id: Str, category: Str, take accepted: Acceptance = :for_any) -> Replacement {
   Replacement { id, category, kickoff: may_day("20:00"), accepted }
+}
+
+// All three parts of the library's input.
+pub data Season { contract: Contract, schedule: List<Promise>, delivery: Delivery }
+
+pub fn Season.statement(self, effort: Size = default_effort) -> Statement {
+  revalue(@contract, @schedule, @delivery, effort)
+}
+
+// Returns none if the search leaves a yes or a no open. A loss that's far above its floor still
+// fails, so a test that expects better of the search notices.
+pub fn Season.statement_unless_in_doubt(self, effort: Size) -> Statement? {
+  @statement(effort) catch :loss_too_close_to_call | :replacements_too_entangled { none }
+}
+
+// Returns none for any of the search's three refusals.
+pub fn Season.statement_if_settled(self, effort: Size) -> Statement? {
+  @statement_unless_in_doubt(effort) catch :loss_far_above_floor(_, _) { none }
 }

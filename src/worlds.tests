@@ -7,7 +7,7 @@ import time
 import ./amounts { Amount, Percentage }
 import ./contracts { Category, Contract, Minimum, Number }
 import ./payments { Installment }
-import ./samples
+import ./samples { Season }
 import ./seasons { Acceptance, Delivery, Played, Promise, Replacement, SeriesGame }
 import ./slots { Slot, Weekday }
 
@@ -212,7 +212,11 @@ fn at_minute(minute: Int) -> Moment { samples.moment("2027-03-22T00:00:00Z") + 1
 fn o_clock(hour: Int) -> time.TimeOfDay { samples.clock("{(hour % 24).zero_pad(2)}:00") }
 pub fn on_day(day: Int) -> time.Date { time.date(at_minute(day * minutes_per_day)) }
 
-pub fn World.contract(self) -> Contract {
+pub fn World.season(self) -> Season {
+  Season { contract: @contract(), schedule: @schedule(), delivery: @delivery() }
+}
+
+fn World.contract(self) -> Contract {
   tolerance = Percentage.units(@tolerance)
   Contract {
     fee: Amount.units(@fee()),
@@ -263,7 +267,7 @@ fn Guarantee.minimum(self, name: Str) -> Minimum {
   }
 }
 
-pub fn World.schedule(self) -> List<Promise> {
+fn World.schedule(self) -> List<Promise> {
   @fixtures.map(one => Promise {
     id: one.id,
     category: "c{one.promised.class}",
@@ -276,7 +280,7 @@ pub fn World.schedule(self) -> List<Promise> {
   })
 }
 
-pub fn World.delivery(self) -> Delivery {
+fn World.delivery(self) -> Delivery {
   var delivery = Delivery {
     as_of: at_minute(@now) + 1s * @seconds_past_now,
     played: [],
