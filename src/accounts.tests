@@ -23,7 +23,8 @@ test "a season that hasn't begun is handed back whole, with no tolerance" {
   expect found.earned == 0 and found.paid == 600 and found.balance == -600
 }
 
-test "canceling matches after the end lets the league keep the tolerance, and no more" {
+// It can keep more if a spare replacement fills a canceled place: see command/final_account.tests.
+test "with no replacements, canceling matches after the end keeps the league just the tolerance" {
   canceled: List<Text> = each(["r1"], ["r1", "r2", "d", "f"])
   found = account(schedule(), Delivery { ..in_april(), canceled })
   expect found.loss + found.handed_back == 1000 and found.earned == 50

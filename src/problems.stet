@@ -1,5 +1,6 @@
-// The reasons that a season can't be valued. Each is a mistake or a gap in the input, where a guess
-// would move money.
+// The reasons that a season can't be valued, where a guess would move money. Most are a mistake or
+// a gap in the input. Three are the search's, which can give up on input that has no fault.
+// refusals.stet says in what order they're checked.
 import ./amounts { Money, money }
 
 pub type Kind = category | slot | day | minimum | event | series
@@ -24,7 +25,7 @@ pub type Problem =
   | series_result_missing(id: Text)
   | worthless_schedule
   | weights_too_large
-  | replacements_too_entangled
+  | replacements_too_entangled  // This and the next two are the search's.
   | loss_too_close_to_call
   | loss_far_above_floor(loss: Money, least_loss: Money)
   | notice_after_valuation

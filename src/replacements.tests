@@ -33,8 +33,7 @@ test "a replacement earns nothing where it wasn't accepted" {
   expect statement.loss == 300 and statement.unused_replacements == ["x"]
 }
 
-// The search never proposes these, so only this test reaches the check that guards against it.
-test "the check on a placing turns down a replacement that wasn't accepted, or a place that's taken" {
+test "an offer may fill only a lost place that it was accepted for, and no final that it doesn't equal" {
   contract = samples.contract()
   local = contract.load_zone()
   places = seasons.find_places(contract, local, schedule(), played(["r1"]))

@@ -10,9 +10,9 @@ const top_price: i128 = 1 << 63
 // A negative price would let the search rule out the best plan.
 type Price = i128 where 0 <= it <= top_price
 
-// A minimum that's missed unless `shortfall` replacements count toward it. When the need is
+// A minimum that's missed unless `wanted` replacements count toward it. When the need is
 // favored, each that does gains `price`.
-data Need { position: Int, shortfall: Int, price: Price = top_price }
+data Need { position: Int, wanted: Int, price: Price = top_price }
 
 // A lost place. Its category is a position among those of the lost places.
 data Vacancy { points: Points, category: Int }
@@ -40,7 +40,7 @@ fn Board.new(contract: Contract, places: [Place], lost: [Place], offers: [Offer]
   for minimum in contract.minimums.sorted_by(one => one.name) {
     tally = termination.tally(contract, minimum, places)
     if tally.is_missed() {
-      needs.push(Need { position: needs.size, shortfall: tally.required - tally.counted })
+      needs.push(Need { position: needs.size, wanted: tally.required - tally.counted })
       missed.push(minimum)
     }
   }
@@ -102,7 +102,7 @@ fn Board.credit(self, pair: Pair) -> Int {
 fn Board.total_credit(self, plan: [Pair]) -> Int { plan.sum(pair => @credit(pair)) }
 
 fn Board.surplus(self, plan: [Pair], need: Need) -> Int {
-  plan.count(pair => @helps(pair, need)) - need.shortfall
+  plan.count(pair => @helps(pair, need)) - need.wanted
 }
 
 fn Board.helps(self, pair: Pair, need: Need) -> Bool {

@@ -105,10 +105,10 @@ fn Board.pairs_to_reserve(
     if rivals.any(need => @surplus(plan[..end], need) >= 0) { return copy plan[already..end] }
   }
 
-  panic("a plan that covers the rivals' combined shortfall meets one of them")
+  panic("a plan with as many pairs as the rivals want in all meets one of them")
 }
 
-// Returns none if even the best plan for these needs is short of their combined shortfall.
+// Returns none if even the best plan for these needs helps them less than they want in all.
 fn Board.best_if_enough(self, branch: Branch, needs: [Need], edit search: Search) -> List<Pair>? {
   plan = search.solve(self, branch, needs)
   if needs.sum(need => @surplus(plan, need)) >= 0 { plan } else { none }
