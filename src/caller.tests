@@ -1,5 +1,5 @@
 // Importing the library by name shows these tests only what its callers can see.
-// test/other_project.sh also runs them in a project that has added it.
+// test/readme.sh also runs them in a project that has added it.
 import json
 import time
 import rebates {
